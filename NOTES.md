@@ -1,0 +1,21 @@
+# Notes
+
+## Open questions
+SPEC.md leaves these open. Each has the answer that the program gives today.
+- **Can a landed stone be frozen?** No. It is out of play, though its height of 1 stays in the total.
+- **Is the freeze a move?** Yes. It takes a turn, and counts as one move in the length of a route.
+- **What is a stall?** Some stone is aloft, and none can fall or rise. An unspent freeze may still
+  rescue the cloud. Every stall is circled, and so is a climb that the player asked for and the
+  updraft couldn't pay.
+- **Where does the solver start?** From the puzzle as it was dealt, whatever the player has done.
+
+## Rules that must always hold
+1. A stone moves only as the rules say: an even one halves, an odd one goes to triple plus one if the
+   updraft can pay, a landed one stays put, and I get one freeze. No legal move is refused.
+2. All the heights, landed stones included, plus the updraft always make the same total, and the
+   updraft is never in debt.
+3. Every puzzle that I'm offered can be won.
+4. No puzzle that I'm offered can be won without its freeze.
+5. The solver's route wins if I play it myself, and I can't win in fewer moves.
+6. The page shows the game that I played, and gives the solver's route away only when I ask.
+7. A seed always gives the same puzzle.
