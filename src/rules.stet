@@ -152,3 +152,16 @@ pub fn Cloud.after(self, move: Move) -> Cloud? {
     }
   }
 }
+
+// Where a list of moves ends, or none if one of them is refused.
+pub spec fn Cloud.after_route(self, route: [Move]) -> Cloud? {
+  claim if result is some(end) { end.heights.size == @heights.size and end.total == @total }
+
+  last = route.last() else return self
+  before = try @after_route(route[..route.size - 1])
+  before.after(last)
+}
+
+pub spec fn Cloud.is_won_by(self, route: [Move]) -> Bool {
+  @after_route(route) is some(end) and end.is_won()
+}
