@@ -1,0 +1,80 @@
+// Deals a puzzle from a seed, by drawing clouds until one is fair and worth playing.
+import random
+import ./rules { Cloud, Move }
+import ./solver
+
+// Changing any of these changes the puzzle that a seed gives.
+const lowest_start = 3
+const highest_start = 60
+const strongest_updraft = 20
+const fewest_moves = 12
+const most_moves = 30
+
+pub type Puzzle { pub readonly start: Cloud, pub readonly solution: List<Move> }
+  // It can be won, and by nothing shorter than its solution.
+  claim @start.is_won_by(@solution)
+  claim every route: List<Move> {
+    if @start.is_won_by(route) { route.size >= @solution.size }
+  }
+
+  // Every way to win it uses the freeze.
+  claim every route: List<Move> {
+    if @start.is_won_by(route) {
+      any move in route { move is :freeze(_, _) }
+    }
+  }
+
+// Returns none if the cloud can't be won, or doesn't need its freeze.
+pub fn Puzzle.of(take start: Cloud) -> Puzzle? {
+  if solver.can_win_without_freeze(start) { return none }
+  solution = try solver.solve(start)
+  Puzzle { start, solution }
+}
+
+// Good clouds are common, so this takes few draws. That it ends is only tested.
+pub fn deal(seed: Int) -> Puzzle {
+  var rng = random.new(seed)
+  stones: Size = 3 + rng.below(2)
+  loop {
+    puzzle = Puzzle.of(draw_cloud(edit rng, stones)) else continue
+    if puzzle.is_worth_playing() { return puzzle }
+  }
+}
+
+fn draw_cloud(edit rng: random.Rng, stones: Size) -> Cloud {
+  var heights = List<Size>()
+  while heights.size < stones {
+    _ = heights.push_unique(lowest_start + rng.below(highest_start - lowest_start + 1))
+  }
+
+  Cloud(heights, rng.below(strongest_updraft + 1))
+}
+
+// A good puzzle fits across the page, has a climb in its solution, and makes the player work for
+// the freeze.
+fn Puzzle.is_worth_playing(self) -> Bool {
+  fewest_moves <= @solution.size <= most_moves and @has_climb() and not @can_open_with_freeze()
+}
+
+fn Puzzle.has_climb(self) -> Bool {
+  var cloud = copy @start
+  for move in @solution {
+    next = cloud.after(move) else panic("a solution's moves are legal")
+    if next.updraft < cloud.updraft { return true }
+    cloud = next
+  }
+
+  false
+}
+
+fn Puzzle.can_open_with_freeze(self) -> Bool {
+  for one in 0..@start.heights.size {
+    for other in 0..one {
+      if @start.after(:freeze(one, other)) is some(frozen) and solver.solve(frozen) is not none {
+        return true
+      }
+    }
+  }
+
+  false
+}

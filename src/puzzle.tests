@@ -1,0 +1,28 @@
+test "a cloud is a puzzle only if it can be won and needs its freeze" {
+  expect Puzzle.of(Cloud([27, 5], 0))?.solution.size == 6
+  expect Puzzle.of(Cloud([8, 5], 4)) is none  // This is won by steps alone.
+  expect Puzzle.of(Cloud([3, 3], 0)) is none  // This can't pay for the climb from 3 to 10.
+}
+
+test "a freeze that wins on the first move is too easy" {
+  expect Puzzle.of(Cloud([27, 5], 0))?.can_open_with_freeze() == true
+  expect Puzzle.of(Cloud([10, 27, 24], 8))?.can_open_with_freeze() == false
+}
+
+test "a seed deals a few different stones, and a solution that lands them" {
+  puzzle = deal(each(0, 1, 2, 3, 4, 5, 6, 7, -1, Int.min_value(), Int.max_value()))
+  heights = puzzle.start.heights
+  expect 3 <= heights.size <= 4 and Set.of(heights).size == heights.size
+  expect heights.all(height => 3 <= height <= 60) and puzzle.start.updraft <= 20
+  expect 12 <= puzzle.solution.size <= 30
+
+  var cloud = copy puzzle.start
+  for move in puzzle.solution { cloud = cloud.after(move) else panic("the move was refused") }
+  expect cloud.is_won() and cloud.is_freeze_spent
+}
+
+test "a seed keeps its puzzle from one release to the next" {
+  expect deal(2).start == Cloud([45, 13, 46], 14)
+  expect deal(10).start == Cloud([26, 10, 6, 27], 5)
+  expect deal(11).start == Cloud([8, 17, 28], 1)
+}
