@@ -1,7 +1,35 @@
-// The Hailstone Notebook. For now it shows the spec's example.
-import ./rules { Cloud }
+// hailstone SEED [MOVES...] [--solve]
+import cli
+import io
+import ./game
+import ./notation
+import ./puzzle
+import ./words
 
-fn main() {
-  cloud = Cloud([27, 5], 0).after(:freeze(0, 1)) else panic("two stones aloft can be frozen")
-  Console.print("27 frozen to 5 is {cloud.heights[0]}")
+// Deals a storm of hailstones, and plays your moves in it.
+data Options {
+  seed: Int,          // which storm to deal
+  moves: List<Text>,  // A moves stone A, and A+C freezes A and C together
+  solve: Bool,        // add a shortest win
+}
+
+Options is cli.Cli { seed as "SEED", moves as "MOVES", solve as "-s --solve" }
+
+fn main() -> u8 {
+  options = cli.read<Options>("hailstone") catch e { return cli.report(e) }
+  moves = notation.parse(options.moves.join(" ")) catch e {
+    return match e {
+      :not_a_move(symbol) => io.report(2, "hailstone: {symbol} isn't a move, such as A or A+C")
+      :stray_plus => io.report(2, "hailstone: a + goes between two letters, as in A+C")
+    }
+  }
+
+  dealt = puzzle.deal(options.seed)
+  played = game.play(dealt.start, moves)
+  io.print_error("Storm {options.seed}: {words.position(dealt.start)}.")
+  if not moves.is_empty() { io.print_error(words.outcome(played)) }
+  if words.refusal(played) is some(refusal) { io.print_error(refusal) }
+  if options.solve { io.print_error(words.solution(dealt.solution)) }
+
+  if played.refused is none { 0 } else { 1 }
 }

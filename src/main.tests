@@ -1,0 +1,57 @@
+// These tests run the real main on a simulated machine.
+import server/scenarios { run_command }
+
+fn with_tool(scene: fn()) { scenarios.run(main, autostart: false, scene) }
+
+const storm = "Storm 11: A 8, B 17, C 28, updraft 1.\n"
+
+// Checks the exit code of a game of storm 11, and what's reported after the storm's own line.
+fn expect_report(arguments: Str, exit_code: Int, report: Str) {
+  result = run_command("11 {arguments}")
+  expect result.exit_code == exit_code and result.stderr == "{storm}{report}"
+}
+
+test "a seed deals a storm, and the solver's route wins it" with scenarios {
+  with_tool(() => {
+    expect_report("", 0, "")
+    expect_report("--solve", 0, "Shortest win, 16 moves: AAA CC B+C BBBBBBBBBB\n")
+    expect_report("AAA CC B+C BBBBBBBBBB", 0, "All landed in 16 moves.\n")
+    expect run_command("-3").stderr.starts_with("Storm -3: ")
+  })
+}
+
+test "an unfinished game is reported as it stands" with scenarios {
+  with_tool(() => {
+    expect_report("a", 0, "After 1 move: A 4, B 17, C 28, updraft 5.\n")
+    expect_report("aaa ccc", 0, "After 6 moves: A landed, B 17, C 22, updraft 14.\n")
+    expect_report(
+      "aaa cccccc",
+      0,
+      "Stalled after 9 moves: A landed, B 17, C 17, updraft 19. Only the freeze is left.\n",
+    )
+    expect_report("b+c aaa", 0, "Stalled for good after 4 moves: A landed, B 45, updraft 8.\n")
+  })
+}
+
+test "a refused move is explained, and exits with 1" with scenarios {
+  with_tool(() => {
+    for (moves, reason) in [
+      ("b", "Move 1 (B) is refused: the climb costs 35, and the updraft has 1."),
+      ("z", "Move 1 (Z) is refused: there is no stone Z."),
+      ("aaaa c", "Move 4 (A) is refused: A has landed."),
+      ("a+c c", "Move 2 (C) is refused: C is frozen into another stone."),
+      ("a+a", "Move 1 (A+A) is refused: a freeze takes two different stones."),
+      ("a+c a+b", "Move 2 (A+B) is refused: the freeze is spent."),
+    ] {
+      result = run_command("11 {moves}")
+      expect result.exit_code == 1 and result.stderr.ends_with("\n{reason}\n")
+    }
+  })
+}
+
+test "a command line that can't be read exits with 2" with scenarios {
+  with_tool(() => {
+    result = run_command(each("", "storm", "11 a+", "11 27", "99999999999999999999"))
+    expect result.exit_code == 2 and result.stdout == "" and not result.stderr.contains("Storm")
+  })
+}

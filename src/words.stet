@@ -1,0 +1,50 @@
+// The plain statements about a game, which the page and the terminal share.
+import ./game { Game }
+import ./notation { letter }
+import ./rules { Cloud, Move, climb_cost }
+
+// Such as "A 27, B landed, updraft 4".
+pub fn position(cloud: Cloud) -> Text {
+  var text = ""
+  for stone, height in cloud.heights {
+    if height == 1 { text.add("{letter(stone)} landed, ") }
+    if height > 1 { text.add("{letter(stone)} {height}, ") }
+  }
+
+  "{text}updraft {cloud.updraft}"
+}
+
+pub fn move_count(moves: [Move]) -> Text { moves.size.with_noun("move", "moves") }
+
+pub fn outcome(game: Game) -> Text {
+  count = move_count(game.moves)
+  now = position(game.end())
+  match game.outcome() {
+    :won => "All landed in {count}."
+    :aloft => "After {count}: {now}."
+    :stalled => "Stalled after {count}: {now}. Only the freeze is left."
+    :lost => "Stalled for good after {count}: {now}."
+  }
+}
+
+// Says why the game's record ends early, if it does.
+pub fn refusal(game: Game) -> Text? {
+  refused = try game.refused
+  cloud = game.end()
+  why = match refused.reason {
+    :no_such_stone(stone) => "there is no stone {letter(stone)}"
+    :landed(stone) => "{letter(stone)} has landed"
+    :frozen_away(stone) => "{letter(stone)} is frozen into another stone"
+    :weak_updraft(stone) => {
+      "the climb costs {climb_cost(cloud.heights[stone])}, and the updraft has {cloud.updraft}"
+    }
+    :same_stone => "a freeze takes two different stones"
+    :freeze_spent => "the freeze is spent"
+  }
+
+  "Move {game.moves.size + 1} ({notation.write_move(refused.move)}) is refused: {why}."
+}
+
+pub fn solution(route: [Move]) -> Text {
+  "Shortest win, {move_count(route)}: {notation.write(route)}"
+}
