@@ -1,19 +1,23 @@
-// hailstone SEED [MOVES...] [--solve]
+// hailstone SEED [MOVES...] [--solve] [--out FILE]
 import cli
 import io
 import ./game
 import ./notation
+import ./page
 import ./puzzle
 import ./words
 
-// Deals a storm of hailstones, and plays your moves in it.
+// Deals a storm of hailstones, plays your moves, and writes it up as an SVG page.
 data Options {
   seed: Int,          // which storm to deal
   moves: List<Text>,  // A moves stone A, and A+C freezes A and C together
   solve: Bool,        // add a shortest win
+  out: cli.File?,     // save the page here, in place of printing it
 }
 
-Options is cli.Cli { seed as "SEED", moves as "MOVES", solve as "-s --solve" }
+Options is cli.Cli {
+  seed as "SEED", moves as "MOVES", solve as "-s --solve", out as "-o --out"
+}
 
 fn main() -> u8 {
   options = cli.read<Options>("hailstone") catch e { return cli.report(e) }
@@ -26,6 +30,11 @@ fn main() -> u8 {
 
   dealt = puzzle.deal(options.seed)
   played = game.play(dealt.start, moves)
+  svg = page.draw(page.Notes { seed: options.seed, played }).xml()
+  io.save_or_print(options.out?.path(), add => add(svg)) catch e {
+    return io.report(3, "hailstone: the page wasn't written: {e}")
+  }
+
   io.print_error("Storm {options.seed}: {words.position(dealt.start)}.")
   if not moves.is_empty() { io.print_error(words.outcome(played)) }
   if words.refusal(played) is some(refusal) { io.print_error(refusal) }

@@ -1,5 +1,5 @@
 // These tests run the real main on a simulated machine.
-import server/scenarios { run_command }
+import server/scenarios { read_file, run_command }
 
 fn with_tool(scene: fn()) { scenarios.run(main, autostart: false, scene) }
 
@@ -53,5 +53,21 @@ test "a command line that can't be read exits with 2" with scenarios {
   with_tool(() => {
     result = run_command(each("", "storm", "11 a+", "11 27", "99999999999999999999"))
     expect result.exit_code == 2 and result.stdout == "" and not result.stderr.contains("Storm")
+  })
+}
+
+test "the page is printed, or saved with --out" with scenarios {
+  with_tool(() => {
+    printed = run_command("11").stdout
+    expect printed.starts_with("<svg ") and printed.ends_with("</svg>\n")
+    expect printed.contains("8 + 17 + 28 + updraft 1 = 54")
+    expect run_command("11 --out page.svg").stdout == "" and read_file("page.svg") == printed
+  })
+}
+
+test "a page that can't be saved exits with 3" with scenarios {
+  with_tool(() => {
+    result = run_command("11 --out missing/page.svg")
+    expect result.exit_code == 3 and result.stderr.contains("the page wasn't written")
   })
 }

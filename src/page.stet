@@ -1,0 +1,52 @@
+// Lays out a storm as a page of laboratory notes.
+import markup
+import ./game { Game }
+import ./paper
+import ./pen { Point }
+import ./rules { Cloud }
+
+pub data Notes { seed: Int, played: Game }
+
+const method = [
+  "Pick a stone. If it is even, it falls to half its height and gives the difference to the updraft.",
+  "If it is odd, it rises to triple plus one, if the updraft can pay.",
+  "A stone lands at 1. Land them all.",
+  "Once only, freeze two stones that are aloft into one, adding their heights. This storm needs it.",
+]
+
+pub fn draw(notes: Notes) -> Html {
+  start = notes.played.start()
+  marks = [heading(notes.seed), method_column(), totals(start)]
+  paper.sheet("The Hailstone Notebook: storm {notes.seed}", 540, marks)
+}
+
+fn heading(seed: Int) -> Html {
+  title = pen.write("The Hailstone Notebook", Point { x: paper.left, y: 70 }, 36, :ink)
+  number = pen.write("Storm no. {seed}", Point { x: paper.right, y: 72 }, 16, :ink, :right)
+  rule = pen.line(Point { x: paper.left, y: 85 }, Point { x: paper.right, y: 83 }, :ink)
+  "{title}{number}{rule}"
+}
+
+fn subheading(text: Str, at: Point, ink: pen.Ink) -> Html {
+  length = pen.width(text, 20).to_int_clamped(0, paper.width)
+  rule = pen.line(Point { ..at, y: at.y + 7 }, Point { x: at.x + length, y: at.y + 6 }, ink, :light)
+  "{pen.write(text, at, 20, ink)}{rule}"
+}
+
+fn method_column() -> Html {
+  var marks: List<Html> = [subheading("Method", Point { x: 672, y: 132 }, :ink)]
+  var at = Point { x: 696, y: 166 }
+  for index, rule in method {
+    marks.push(pen.write("{index + 1}.", Point { ..at, x: 672 }, 16, :ink))
+    marks.push(pen.paragraph(rule, edit at, 16, paper.right - 696, :ink))
+    at.y += 10
+  }
+
+  "{marks}"
+}
+
+fn totals(cloud: Cloud) -> Html {
+  heights = cloud.heights.map(height => "{height}").join(" + ")
+  sum = "{heights} + updraft {cloud.updraft} = {cloud.total}, now and after every move."
+  pen.write(sum, Point { x: paper.left, y: 480 }, 18, :ink)
+}
