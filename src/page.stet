@@ -4,6 +4,7 @@ import ./game { Game }
 import ./paper
 import ./pen { Point }
 import ./rules { Cloud }
+import ./sketch
 
 pub data Notes { seed: Int, played: Game }
 
@@ -12,11 +13,12 @@ const method = [
   "If it is odd, it rises to triple plus one, if the updraft can pay.",
   "A stone lands at 1. Land them all.",
   "Once only, freeze two stones that are aloft into one, adding their heights. This storm needs it.",
+  "Write A to move stone A, and A+C to freeze A and C. The pair keeps the earlier letter.",
 ]
 
 pub fn draw(notes: Notes) -> Html {
   start = notes.played.start()
-  marks = [heading(notes.seed), method_column(), totals(start)]
+  marks = [heading(notes.seed), sketch.draw(start, notes.seed), method_column(), totals(start)]
   paper.sheet("The Hailstone Notebook: storm {notes.seed}", 540, marks)
 }
 
@@ -28,7 +30,7 @@ fn heading(seed: Int) -> Html {
 }
 
 fn subheading(text: Str, at: Point, ink: pen.Ink) -> Html {
-  length = pen.width(text, 20).to_int_clamped(0, paper.width)
+  length = pen.pixels(pen.width(text, 20))
   rule = pen.line(Point { ..at, y: at.y + 7 }, Point { x: at.x + length, y: at.y + 6 }, ink, :light)
   "{pen.write(text, at, 20, ink)}{rule}"
 }
@@ -48,5 +50,5 @@ fn method_column() -> Html {
 fn totals(cloud: Cloud) -> Html {
   heights = cloud.heights.map(height => "{height}").join(" + ")
   sum = "{heights} + updraft {cloud.updraft} = {cloud.total}, now and after every move."
-  pen.write(sum, Point { x: paper.left, y: 480 }, 18, :ink)
+  pen.write(sum, Point { x: paper.left, y: 468 }, 18, :ink)
 }

@@ -8,6 +8,13 @@ pub type Ink = ink | pencil | red
 
 pub data Point { x: Int, y: Int }
 
+// The nearest point to one that's some way from `from`.
+pub fn offset(from: Point, x: F64, y: F64) -> Point {
+  Point { x: from.x + pixels(x), y: from.y + pixels(y) }
+}
+
+pub fn pixels(length: F64) -> Int { length.round().to_int() else panic("a length is finite") }
+
 pub type Anchor = left | middle | right
 
 // Glyphs are drawn for text of size 20, on a baseline of 0, with capitals 15 high.
