@@ -1,10 +1,12 @@
 // Lays out a storm as a page of laboratory notes.
 import markup
 import ./game { Game }
+import ./graph
 import ./paper
 import ./pen { Point }
 import ./rules { Cloud }
 import ./sketch
+import ./words
 
 pub data Notes { seed: Int, played: Game }
 
@@ -18,8 +20,38 @@ const method = [
 
 pub fn draw(notes: Notes) -> Html {
   start = notes.played.start()
-  marks = [heading(notes.seed), sketch.draw(start, notes.seed), method_column(), totals(start)]
-  paper.sheet("The Hailstone Notebook: storm {notes.seed}", 540, marks)
+  var marks: List<Html> = [
+    heading(notes.seed),
+    sketch.draw(start, notes.seed),
+    method_column(),
+    totals(start),
+  ]
+
+  var top = 492
+  marks.push(observations(notes.played, edit top))
+  paper.sheet("The Hailstone Notebook: storm {notes.seed}", top + 24, marks)
+}
+
+// The player's game. Before the first move, its graph is left blank to fill in by hand.
+fn observations(played: Game, edit top: Int) -> Html {
+  var lines = List<Text>()
+  if not played.moves.is_empty() { lines.push(words.outcome(played)) }
+  if words.refusal(played) is some(refusal) { lines.push(refusal) }
+  section("Observations", played, lines, :pencil, edit top)
+}
+
+// A graph with a title above it and some lines below. Moves `top` down past them.
+fn section(title: Str, game: Game, lines: [Text], ink: pen.Ink, edit top: Int) -> Html {
+  var marks: List<Html> = [subheading(title, Point { x: paper.left, y: top + 24 }, ink)]
+  top += 36
+  marks.push(graph.draw(game, ink, edit top))
+  var at = Point { x: paper.left, y: top + 4 }
+  for line in lines {
+    marks.push(pen.paragraph(line, edit at, 18, paper.right - paper.left, ink))
+  }
+
+  top = at.y.round_up(paper.square)
+  "{marks}"
 }
 
 fn heading(seed: Int) -> Html {

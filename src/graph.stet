@@ -1,0 +1,171 @@
+// Plots a game as zigzags, with turns across and heights up. The heights are on a log scale, so
+// every fall is the same length, and low stones don't crowd the ground.
+import markup
+import ./game { Game }
+import ./notation
+import ./paper
+import ./pen { Ink, Point }
+import ./rules { Cloud, Stone }
+
+const turns_across = 30
+const turn_width = 2 * paper.square
+const doubling_height = 3 * paper.square
+const axis = paper.left + 3 * paper.square
+const far_edge = axis + turns_across * turn_width
+
+// One row of a graph, from the turn `first`. A game that's too long for one goes on in the next.
+data Strip { first: Size, ground: Int, ink: Ink }
+
+fn Strip.x(self, turn: Int) -> Int { axis + (turn - @first) * turn_width }
+
+fn Strip.point(self, turn: Int, height: Int) -> Point {
+  Point { x: @x(turn), y: @ground - rise(height) }
+}
+
+fn rise(height: Int) -> Int {
+  require height >= 1
+
+  pen.pixels(F64(height).log2() * F64(doubling_height))
+}
+
+// Draws the graph below `top`, and moves that down past it.
+pub fn draw(game: Game, ink: Ink, edit top: Int) -> Html {
+  var marks = List<Html>()
+  for first in 0..max(game.moves.size, 1) by turns_across {
+    ground = (top + 24 + rise(game.start().total)).round_up(paper.square)
+    strip = Strip { first, ground, ink }
+    last = min(first + turns_across, game.moves.size)
+    marks.push(axes(strip, game.start().total))
+    marks.push(stone_names(strip, game.clouds[first]))
+    for turn in first..last { marks.push(zigzags(strip, game, turn)) }
+    marks.push(ledger(strip, game, last))
+    top = ground + 6 * paper.square
+  }
+
+  "{marks}"
+}
+
+fn axes(strip: Strip, total: Int) -> Html {
+  origin = strip.point(strip.first, 1)
+  ceiling = strip.point(strip.first, total)
+  var marks: List<Html> = [
+    pen.line(origin, Point { ..ceiling, y: ceiling.y - 10 }, :ink, :light),
+    pen.line(origin, Point { ..origin, x: far_edge }, :ink, :light),
+    pen.line(ceiling, Point { ..ceiling, x: far_edge }, :ink, :dashed),
+    pen.write("the total, {total}", Point { x: far_edge, y: ceiling.y - 6 }, 12, :ink, :right),
+  ]
+
+  var height = 1
+  while height < total {
+    tick = Point { x: far_edge + 4, y: strip.ground - rise(height) }
+    marks.push(pen.line(tick, Point { ..tick, x: tick.x + 4 }, :ink, :light))
+    marks.push(pen.write("{height}", Point { x: tick.x + 8, y: tick.y + 4 }, 10, :ink))
+    height *= 2
+  }
+
+  "{marks}"
+}
+
+// Names the stones where their lines begin. Names that would overlap are moved apart.
+fn stone_names(strip: Strip, cloud: Cloud) -> Html {
+  var stones = List.filled_by(cloud.heights.size, stone => stone)
+  stones.retain(stone => cloud.is_aloft(stone))
+  var marks = List<Html>(), lowest_free = strip.ground
+  for stone in stones.sorted_by(stone => cloud.heights[stone]) {
+    start = strip.point(strip.first, cloud.heights[stone])
+    y = min(start.y + 5, lowest_free)
+    name = "{notation.letter(stone)} {cloud.heights[stone]}"
+    marks.push(pen.write(name, Point { x: axis - 8, y }, 13, strip.ink, :right))
+    marks.push(dot(start, strip.ink))
+    lowest_free = y - 14
+  }
+
+  "{marks}"
+}
+
+// What each stone did in one move. A stone that waited gets a dotted line.
+fn zigzags(strip: Strip, game: Game, turn: Size) -> Html {
+  before = game.clouds[turn]
+  after = game.clouds[turn + 1]
+  mover = moved_stone(game, turn)
+  arrival = strip.point(turn + 1, after.heights[mover])
+  var marks = List<Html>()
+  for stone, height in before.heights {
+    if not before.is_aloft(stone) { continue }
+    from = strip.point(turn, height)
+    marks.push(
+      if after.heights[stone] == height {
+        pen.line(from, strip.point(turn + 1, height), strip.ink, :dotted)
+      } else {
+        pen.line(from, arrival, strip.ink)
+      }
+    )
+  }
+
+  is_freeze = game.moves[turn] is :freeze(_, _)
+  height = after.heights[mover]
+  marks.push(if is_freeze { snowflake(arrival, strip.ink) } else { dot(arrival, strip.ink) })
+  marks.push(
+    if height == 1 {
+      splash(arrival, strip.ink)
+    } else {
+      pen.write("{height}", label_place(arrival, height, is_freeze), 11, strip.ink, :middle)
+    }
+  )
+
+  "{marks}"
+}
+
+// The stone that a move leaves at a new height.
+fn moved_stone(game: Game, turn: Size) -> Stone {
+  match game.moves[turn] {
+    :step(stone) => stone
+    :freeze(one, other) => min(one, other)
+  }
+}
+
+// A label keeps out of the way of the stone's next step, which is up if it's odd and down if not.
+fn label_place(at: Point, height: Int, is_freeze: Bool) -> Point {
+  if is_freeze { return Point { x: at.x - 4, y: at.y - 13 } }
+  if height % 2 == 0 { Point { x: at.x + 9, y: at.y - 4 } } else { Point { ..at, y: at.y + 14 } }
+}
+
+fn dot(at: Point, ink: Ink) -> Html {
+  "<circle class='{ink} firm' cx='{at.x}' cy='{at.y}' r='1.4'/>\n"
+}
+
+fn snowflake(at: Point, ink: Ink) -> Html {
+  """
+    <g class='{ink} freeze' transform='translate({at.x} {at.y})'>
+    <circle r='7' fill='#dcecf8' stroke='none'/>
+    <path d='M0 -9V9M-8 -4.5L8 4.5M-8 4.5L8 -4.5M-2 -8L0 -6L2 -8M-2 8L0 6L2 8M-8 -2L-5 -3L-6 -6M8 2L5 3L6 6M-8 2L-5 3L-6 6M8 -2L5 -3L6 -6'/>
+    </g>
+
+    """
+}
+
+fn splash(at: Point, ink: Ink) -> Html {
+  "<path class='{ink} landing' d='M{at.x + 2} {at.y - 6}l1 -6m2 8l5 -5m-3 8l5 -1'/>\n"
+}
+
+// Two rows below the ground: the move that reached each turn, and what the updraft then had.
+fn ledger(strip: Strip, game: Game, last: Size) -> Html {
+  move_row = strip.ground + 20
+  updraft_row = strip.ground + 40
+  var marks: List<Html> = [
+    pen.write("move", Point { x: axis - 12, y: move_row }, 11, :ink, :right),
+    pen.write("updraft", Point { x: axis - 12, y: updraft_row }, 11, :ink, :right),
+  ]
+
+  for turn in strip.first..=last {
+    x = strip.x(turn)
+    updraft = game.clouds[turn].updraft
+    marks.push(pen.write("{updraft}", Point { x, y: updraft_row }, 11, strip.ink, :middle))
+    if turn > strip.first {
+      move = notation.write_move(game.moves[turn - 1])
+      marks.push(pen.write(move, Point { x, y: move_row }, 13, strip.ink, :middle))
+    }
+  }
+
+  "{marks}"
+}

@@ -1,0 +1,35 @@
+import ./game { play }
+
+fn plotted(start: Cloud, moves: Str) -> Text {
+  var top = 0
+  draw(play(start, notation.parse(moves)), :pencil, edit top).into_text()
+}
+
+// The two ends of every firm line, with x as a turn and y as pixels above the ground.
+fn strokes(svg: Str, ground: Int) -> List<(Int, Int, Int, Int)> {
+  svg.lines().filter_map(line => {
+    path = try line.strip_prefix("<path class='pencil firm' d='M")
+    numbers = path.replace("Q", " ").replace("'/>", "").words().filter_map(word => word.to_int())
+    [x, y, _, _, end_x, end_y] = numbers else return none
+    ((x - 252) / 24, ground - y, (end_x - 252) / 24, ground - end_y)
+  })
+}
+
+test "a fall, a climb and a freeze are drawn between the right heights" {
+  // Each doubling is 36 pixels, so 2, 4, 5, 16 and 18 are at 36, 72, 84, 144 and 150.
+  svg = plotted(Cloud([4, 5], 9), "A B A+B")
+  expect strokes(svg, 180) == [(0, 72, 1, 36), (1, 84, 2, 144), (2, 36, 3, 150), (2, 144, 3, 150)]
+  expect svg.count("pencil freeze") == 1 and svg.count("pencil dotted") == 2
+}
+
+test "a stone's line ends where it lands" {
+  svg = plotted(Cloud([2, 8], 0), "A BBB")
+  expect svg.count("pencil landing") == 2 and svg.count("pencil dotted") == 1
+}
+
+test "a long game goes on in further strips, with every move drawn once" {
+  count = each(0, 30, 31, 111)
+  svg = plotted(Cloud([27], 9205), "A".repeat(count))
+  expect svg.count("<path class='pencil firm'") == count
+  expect svg.count("aria-label='move'") == if count <= 30 { 1 } else if count == 31 { 2 } else { 4 }
+}
