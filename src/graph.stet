@@ -1,6 +1,7 @@
 // Plots a game as zigzags, with turns across and heights up. The heights are on a log scale, so
 // every fall is the same length, and low stones don't crowd the ground.
 import markup
+import math { tau }
 import ./game { Game }
 import ./notation
 import ./paper
@@ -38,6 +39,7 @@ pub fn draw(game: Game, ink: Ink, edit top: Int) -> Html {
     marks.push(axes(strip, game.start().total))
     marks.push(stone_names(strip, game.clouds[first]))
     for turn in first..last { marks.push(zigzags(strip, game, turn)) }
+    marks.push(stalls(strip, game, last))
     marks.push(ledger(strip, game, last))
     top = ground + 6 * paper.square
   }
@@ -146,6 +148,43 @@ fn snowflake(at: Point, ink: Ink) -> Html {
 
 fn splash(at: Point, ink: Ink) -> Html {
   "<path class='{ink} landing' d='M{at.x + 2} {at.y - 6}l1 -6m2 8l5 -5m-3 8l5 -1'/>\n"
+}
+
+// Circles the stones wherever the whole cloud stalled, or else the one whose climb was refused.
+fn stalls(strip: Strip, game: Game, last: Size) -> Html {
+  var marks = List<Html>()
+  for turn in strip.first..=last {
+    if turn == strip.first and turn > 0 { continue }  // The strip before has circled this turn.
+    cloud = game.clouds[turn]
+    if cloud.is_stalled() {
+      marks.push(ring(strip, turn, cloud.heights.filter(height => height > 1), "stalled"))
+    } else if turn == game.moves.size and game.refused?.reason is some(:weak_updraft(stone)) {
+      height = cloud.heights[stone]
+      marks.push(ring(strip, turn, [height], "needs {rules.climb_cost(height)}"))
+    }
+  }
+
+  "{marks}"
+}
+
+// A loop around some heights at one turn, which overshoots its start as a hand's does.
+fn ring(strip: Strip, turn: Size, heights: [Size], caption: Str) -> Html {
+  high = strip.point(turn, heights.max() else panic("a ring is around some stones"))
+  low = strip.point(turn, heights.min() else panic("a ring is around some stones"))
+  center = Point { ..high, y: (high.y + low.y) / 2 + 3 }
+  tall = F64(low.y - high.y) / 2.0 + 20.0
+  wide = 13.0 + tall / 6.0
+  var path = ""
+  for index in 0..=44 {
+    angle = tau * (F64(index) / 38.0 - 0.35)
+    spread = 0.94 + 0.004 * F64(index)
+    x = F64(center.x) + spread * wide * angle.cos() - 2.0 * angle.sin()
+    y = F64(center.y) + spread * tall * angle.sin()
+    path.add("{if index == 0 { "M" } else { "L" }}{x.to_fixed(1)} {y.to_fixed(1)}")
+  }
+
+  at = Point { x: min(center.x + 14, far_edge - 64), y: low.y + 40 }
+  "<path class='{strip.ink} stall' d='{path}'/>\n{pen.write(caption, at, 15, strip.ink)}"
 }
 
 // Two rows below the ground: the move that reached each turn, and what the updraft then had.

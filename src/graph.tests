@@ -33,3 +33,23 @@ test "a long game goes on in further strips, with every move drawn once" {
   expect svg.count("<path class='pencil firm'") == count
   expect svg.count("aria-label='move'") == if count <= 30 { 1 } else if count == 31 { 2 } else { 4 }
 }
+
+test "each stall is circled, even one that the freeze rescues" {
+  expect plotted(Cloud([27, 10], 0), "").count("pencil stall") == 0
+  expect plotted(Cloud([27, 10], 0), "B").count("pencil stall") == 1
+  expect plotted(Cloud([27, 10], 0), "B A+B AAAAA").count("pencil stall") == 1
+  expect plotted(Cloud([27, 7], 0), "A+B A").count("pencil stall") == 2
+}
+
+test "a climb that the updraft can't pay for is circled, and other refusals aren't" {
+  svg = plotted(Cloud([27, 10], 0), "A")
+  expect svg.count("pencil stall") == 1 and svg.contains("aria-label='needs 55'")
+  expect plotted(Cloud([27, 10], 0), "C").count("pencil stall") == 0
+}
+
+test "a stall where two strips meet is circled once" {
+  // C lands in 30 moves, which gives the updraft too little to lift A or B.
+  large = (1 << 30) + 1
+  svg = plotted(Cloud([large, large, 1 << 30], 0), "{"C".repeat(30)} A+B")
+  expect svg.count("aria-label='move'") == 2 and svg.count("pencil stall") == 1
+}

@@ -8,4 +8,5 @@
 .light { stroke-width: 1; opacity: 0.6 }
 .dotted { stroke-width: 1.2; stroke-dasharray: 0.5 3.5; opacity: 0.8 }
 .dashed { stroke-width: 1; stroke-dasharray: 6 5; opacity: 0.8 }
+.stall { stroke-width: 1.5; opacity: 0.85 }
 </style>
