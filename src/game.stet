@@ -19,6 +19,9 @@ pub fn play(start: Cloud, moves: [Move]) -> Game {
   claim result.clouds[0] == start and result.moves.is_prefix_of(moves)
   claim start.after_route(result.moves) == result.end()
 
+  // A winning route, such as the solver's, is played to its end.
+  claim if start.is_won_by(moves) { result.moves == moves and result.end().is_won() }
+
   // Play stops early only at an illegal move.
   claim match result.refused {
     none => result.moves == moves
@@ -35,6 +38,7 @@ pub fn play(start: Cloud, moves: [Move]) -> Game {
     invariant start.after_route(moves[..turn]) == clouds[turn]
 
     if clouds[turn].refusal(move) is some(reason) {
+      proof refusal_spoils_route(start, moves, turn + 1)
       return Game { clouds, moves: moves[..turn], refused: Refused { move, reason } }
     }
 
@@ -43,6 +47,13 @@ pub fn play(start: Cloud, moves: [Move]) -> Game {
   }
 
   Game { clouds, moves, refused: none }
+}
+
+proof fn refusal_spoils_route(start: Cloud, route: [Move], count: Size) {
+  require count <= route.size, start.after_route(route[..count]) is none
+  claim start.after_route(route) is none
+
+  if count < route.size { refusal_spoils_route(start, route[..route.size - 1], count) }
 }
 
 pub fn Game.start(self) -> read Cloud { @clouds[0] }

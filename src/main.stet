@@ -11,7 +11,7 @@ import ./words
 data Options {
   seed: Int,          // which storm to deal
   moves: List<Text>,  // A moves stone A, and A+C freezes A and C together
-  solve: Bool,        // add a shortest win
+  solve: Bool,        // add a shortest win, in red
   out: cli.File?,     // save the page here, in place of printing it
 }
 
@@ -30,7 +30,8 @@ fn main() -> u8 {
 
   dealt = puzzle.deal(options.seed)
   played = game.play(dealt.start, moves)
-  svg = page.draw(page.Notes { seed: options.seed, played }).xml()
+  solved = if options.solve { game.play(dealt.start, dealt.solution) } else { none }
+  svg = page.draw(page.Notes { seed: options.seed, played, solved }).xml()
   io.save_or_print(options.out?.path(), add => add(svg)) catch e {
     return io.report(3, "hailstone: the page wasn't written: {e}")
   }

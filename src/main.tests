@@ -71,3 +71,19 @@ test "a page that can't be saved exits with 3" with scenarios {
     expect result.exit_code == 3 and result.stderr.contains("the page wasn't written")
   })
 }
+
+test "the solver's route is in red, and only when it's asked for" with scenarios {
+  with_tool(() => {
+    moves = each("", "aa", "b")
+    unasked = run_command("11 {moves}").stdout
+    expect not unasked.contains("class='red") and not unasked.contains("Shortest")
+
+    asked = run_command("11 {moves} --solve").stdout
+
+    // It has 16 moves, and a freeze has two lines.
+    expect asked.count("<path class='red firm'") == 17
+    expect asked.contains("Shortest win, 16 moves: AAA CC B+C BBBBBBBBBB")
+    expect asked.count("<path class='pencil firm'") == if moves == "aa" { 2 } else { 0 }
+    expect asked.contains("is refused") == (moves == "b")
+  })
+}

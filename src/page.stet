@@ -8,7 +8,8 @@ import ./rules { Cloud }
 import ./sketch
 import ./words
 
-pub data Notes { seed: Int, played: Game }
+// `solved` is the solver's game, which is none unless the player asked for it.
+pub data Notes { seed: Int, played: Game, solved: Game? }
 
 const method = [
   "Pick a stone. If it is even, it falls to half its height and gives the difference to the updraft.",
@@ -28,7 +29,14 @@ pub fn draw(notes: Notes) -> Html {
   ]
 
   var top = 492
-  marks.push(observations(notes.played, edit top))
+  is_blank = notes.played.moves.is_empty() and notes.played.refused is none
+  if not is_blank or notes.solved is none { marks.push(observations(notes.played, edit top)) }
+  if notes.solved is some(solved) {
+    marks.push(
+      section("The solver's route", solved, [words.solution(solved.moves)], :red, edit top)
+    )
+  }
+
   paper.sheet("The Hailstone Notebook: storm {notes.seed}", top + 24, marks)
 }
 
