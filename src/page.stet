@@ -4,6 +4,7 @@ import ./game { Game }
 import ./graph
 import ./paper
 import ./pen { Point }
+import ./remarks
 import ./rules { Cloud }
 import ./sketch
 import ./words
@@ -26,12 +27,19 @@ pub fn draw(notes: Notes) -> Html {
     sketch.draw(start, notes.seed),
     method_column(),
     totals(start),
+    margin_note(remarks.on_storm(start), 160, :ink),
+    margin_note(remarks.aside(notes.seed), 348, :ink),
   ]
 
   var top = 492
   is_blank = notes.played.moves.is_empty() and notes.played.refused is none
-  if not is_blank or notes.solved is none { marks.push(observations(notes.played, edit top)) }
+  if not is_blank or notes.solved is none {
+    marks.push(margin_note(remarks.on_game(notes.played), top + 96, :pencil))
+    marks.push(observations(notes.played, edit top))
+  }
+
   if notes.solved is some(solved) {
+    marks.push(margin_note(remarks.on_solution(notes.played, solved), top + 96, :red))
     marks.push(
       section("The solver's route", solved, [words.solution(solved.moves)], :red, edit top)
     )
@@ -60,6 +68,13 @@ fn section(title: Str, game: Game, lines: [Text], ink: pen.Ink, edit top: Int) -
 
   top = at.y.round_up(paper.square)
   "{marks}"
+}
+
+// A remark that's written at a slant, as there's no room for it.
+fn margin_note(text: Str, y: Int, ink: pen.Ink) -> Html {
+  var at = Point { x: 54, y }, tremor = pen.tremor_at(at)
+  slant = -tremor.between(2, 6)
+  "<g transform='rotate({slant} 114 {y})'>{pen.paragraph(text, edit at, 15, 124, ink)}</g>\n"
 }
 
 fn heading(seed: Int) -> Html {
