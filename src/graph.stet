@@ -38,7 +38,11 @@ pub fn draw(game: Game, ink: Ink, edit top: Int) -> Html {
     last = min(first + turns_across, game.moves.size)
     marks.push(axes(strip, game.start().total))
     marks.push(stone_names(strip, game.clouds[first]))
-    for turn in first..last { marks.push(zigzags(strip, game, turn)) }
+
+    // A label hides the dotted lines that run behind it, and never a stone's zigzag.
+    for turn in first..last { marks.push(waits(strip, game, turn)) }
+    for turn in first..last { marks.push(height_label(strip, game, turn)) }
+    for turn in first..last { marks.push(zigzag(strip, game, turn)) }
     marks.push(stalls(strip, game, last))
     marks.push(ledger(strip, game, last))
     top = ground + 6 * paper.square
@@ -85,37 +89,46 @@ fn stone_names(strip: Strip, cloud: Cloud) -> Html {
   "{marks}"
 }
 
-// What each stone did in one move. A stone that waited gets a dotted line.
-fn zigzags(strip: Strip, game: Game, turn: Size) -> Html {
-  before = game.clouds[turn]
-  after = game.clouds[turn + 1]
-  mover = moved_stone(game, turn)
-  arrival = strip.point(turn + 1, after.heights[mover])
+// A dotted line for each stone that hung still during a move, with a dot where the game ends.
+fn waits(strip: Strip, game: Game, turn: Size) -> Html {
   var marks = List<Html>()
-  for stone, height in before.heights {
-    if not before.is_aloft(stone) { continue }
-    from = strip.point(turn, height)
-    marks.push(
-      if after.heights[stone] == height {
-        pen.line(from, strip.point(turn + 1, height), strip.ink, :dotted)
-      } else {
-        pen.line(from, arrival, strip.ink)
-      }
-    )
+  for stone, height in game.clouds[turn].heights {
+    if height <= 1 or game.clouds[turn + 1].heights[stone] != height { continue }
+    to = strip.point(turn + 1, height)
+    marks.push(pen.line(strip.point(turn, height), to, strip.ink, :dotted))
+    if turn + 1 == game.moves.size { marks.push(dot(to, strip.ink)) }
+  }
+
+  "{marks}"
+}
+
+// The line of the stone that moved, or the two lines that meet in a freeze.
+fn zigzag(strip: Strip, game: Game, turn: Size) -> Html {
+  after = game.clouds[turn + 1]
+  reached = after.heights[moved_stone(game, turn)]
+  to = strip.point(turn + 1, reached)
+  var marks = List<Html>()
+  for stone, height in game.clouds[turn].heights {
+    if after.heights[stone] == height { continue }
+    marks.push(pen.line(strip.point(turn, height), to, strip.ink))
   }
 
   is_freeze = game.moves[turn] is :freeze(_, _)
-  height = after.heights[mover]
-  marks.push(if is_freeze { snowflake(arrival, strip.ink) } else { dot(arrival, strip.ink) })
-  marks.push(
-    if height == 1 {
-      splash(arrival, strip.ink)
-    } else {
-      pen.write("{height}", label_place(arrival, height, is_freeze), 11, strip.ink, :middle)
-    }
-  )
-
+  marks.push(if is_freeze { snowflake(to, strip.ink) } else { dot(to, strip.ink) })
+  if reached == 1 { marks.push(splash(to, strip.ink)) }
   "{marks}"
+}
+
+fn height_label(strip: Strip, game: Game, turn: Size) -> Html {
+  height = game.clouds[turn + 1].heights[moved_stone(game, turn)]
+  if height == 1 { return "" }
+  at = label_place(strip.point(turn + 1, height), height, game.moves[turn] is :freeze(_, _))
+  number = "{height}"
+  reach = pen.pixels(pen.width(number, 11) / 2.0) + 2
+  """
+    <ellipse cx='{at.x}' cy='{at.y - 4}' rx='{reach}' ry='6' fill='{paper.color}'/>
+    {pen.write(number, at, 11, strip.ink, :middle)}
+    """
 }
 
 // The stone that a move leaves at a new height.
@@ -129,7 +142,7 @@ fn moved_stone(game: Game, turn: Size) -> Stone {
 // A label keeps out of the way of the stone's next step, which is up if it's odd and down if not.
 fn label_place(at: Point, height: Int, is_freeze: Bool) -> Point {
   if is_freeze { return Point { x: at.x - 4, y: at.y - 13 } }
-  if height % 2 == 0 { Point { x: at.x + 9, y: at.y - 4 } } else { Point { ..at, y: at.y + 14 } }
+  if height % 2 == 0 { Point { x: at.x + 11, y: at.y - 3 } } else { Point { ..at, y: at.y + 14 } }
 }
 
 fn dot(at: Point, ink: Ink) -> Html {

@@ -4,6 +4,7 @@ import ./pen
 
 pub const width = 1008
 pub const square = 12
+pub const color = "#faf6e8"
 
 // The notes go between `left` and `right`. The margin is to the left of them.
 pub const left = 216
@@ -31,7 +32,7 @@ pub fn sheet(title: Str, height: Int, marks: [Html]) -> Html {
     <stop stop-color='#7a6435' stop-opacity='0.3'/><stop offset='1' stop-color='#7a6435' stop-opacity='0'/>
     </linearGradient>
     {pen.glyph_definitions()}</defs>
-    <rect width='{width}' height='{height}' fill='#faf6e8'/>
+    <rect width='{width}' height='{height}' fill='{color}'/>
     <rect width='{width}' height='{height}' fill='url(#squares)'/>
     <rect width='48' height='{height}' fill='url(#binding)'/>
     <path d='M{margin_rule} 0V{height}M{margin_rule + 3} 0V{height}' stroke='#7fb0b5'/>
