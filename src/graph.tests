@@ -53,3 +53,16 @@ test "a stall where two strips meet is circled once" {
   svg = plotted(Cloud([large, large, 1 << 30], 0), "{"C".repeat(30)} A+B")
   expect svg.count("aria-label='move'") == 2 and svg.count("pencil stall") == 1
 }
+
+test "the graph is labeled with each height reached, each move and the updraft" {
+  svg = plotted(Cloud([6, 5], 9), "A B A+B")
+  penciled = svg.lines().filter_map(line => {
+    label = try line.strip_prefix("<g class='pencil hand' role='img' aria-label='")
+    label.cut('\'').0
+  })
+
+  // The stones' names come first, then the heights, the stall at 19, and the updraft and move of
+  // each turn.
+  expect penciled
+    == ["B 5", "A 6", "3", "16", "19", "stalled", "9", "12", "A", "1", "B", "1", "A+B"]
+}

@@ -37,8 +37,7 @@ fn main() -> u8 {
   }
 
   io.print_error("Storm {options.seed}: {words.position(dealt.start)}.")
-  if not moves.is_empty() { io.print_error(words.outcome(played)) }
-  if words.refusal(played) is some(refusal) { io.print_error(refusal) }
+  for line in words.report(played) { io.print_error(line) }
   if options.solve { io.print_error(words.solution(dealt.solution)) }
 
   if played.refused is none { 0 } else { 1 }

@@ -35,6 +35,7 @@ test "an unfinished game is reported as it stands" with scenarios {
 
 test "a refused move is explained, and exits with 1" with scenarios {
   with_tool(() => {
+    expect_report("z a", 1, "Move 1 (Z) is refused: there is no stone Z.\n")
     for (moves, reason) in [
       ("b", "Move 1 (B) is refused: the climb costs 35, and the updraft has 1."),
       ("z", "Move 1 (Z) is refused: there is no stone Z."),

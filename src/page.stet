@@ -32,10 +32,12 @@ pub fn draw(notes: Notes) -> Html {
   ]
 
   var top = 492
-  is_blank = notes.played.moves.is_empty() and notes.played.refused is none
-  if not is_blank or notes.solved is none {
+
+  // With no moves, the player's graph is left blank to fill in, or gives way to the solver's.
+  report = words.report(notes.played)
+  if not report.is_empty() or notes.solved is none {
     marks.push(margin_note(remarks.on_game(notes.played), top + 96, :pencil))
-    marks.push(observations(notes.played, edit top))
+    marks.push(section("Observations", notes.played, report, :pencil, edit top))
   }
 
   if notes.solved is some(solved) {
@@ -46,14 +48,6 @@ pub fn draw(notes: Notes) -> Html {
   }
 
   paper.sheet("The Hailstone Notebook: storm {notes.seed}", top + 24, marks)
-}
-
-// The player's game. Before the first move, its graph is left blank to fill in by hand.
-fn observations(played: Game, edit top: Int) -> Html {
-  var lines = List<Text>()
-  if not played.moves.is_empty() { lines.push(words.outcome(played)) }
-  if words.refusal(played) is some(refusal) { lines.push(refusal) }
-  section("Observations", played, lines, :pencil, edit top)
 }
 
 // A graph with a title above it and some lines below. Moves `top` down past them.

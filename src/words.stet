@@ -14,9 +14,17 @@ pub fn position(cloud: Cloud) -> Text {
   "{text}updraft {cloud.updraft}"
 }
 
-pub fn move_count(moves: [Move]) -> Text { moves.size.with_noun("move", "moves") }
+fn move_count(moves: [Move]) -> Text { moves.size.with_noun("move", "moves") }
 
-pub fn outcome(game: Game) -> Text {
+// How the game stands, if a move was made, and then why one was refused, if it was.
+pub fn report(game: Game) -> List<Text> {
+  var lines = List<Text>()
+  if not game.moves.is_empty() { lines.push(outcome(game)) }
+  if refusal(game) is some(line) { lines.push(line) }
+  lines
+}
+
+fn outcome(game: Game) -> Text {
   count = move_count(game.moves)
   now = position(game.end())
   match game.outcome() {
@@ -28,7 +36,7 @@ pub fn outcome(game: Game) -> Text {
 }
 
 // Says why the game's record ends early, if it does.
-pub fn refusal(game: Game) -> Text? {
+fn refusal(game: Game) -> Text? {
   refused = try game.refused
   cloud = game.end()
   why = match refused.reason {

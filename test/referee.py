@@ -1,0 +1,117 @@
+#!/usr/bin/env python3
+"""Checks the built program, $PROGRAM, against a second version of the game written from SPEC.md.
+
+It reads each puzzle and route off the page itself, as a player would.
+"""
+import functools
+import os
+import random
+import re
+import subprocess
+import xml.etree.ElementTree as xml
+
+LETTERS = "ABCD"
+
+
+def run(*arguments):
+    """Returns the exit code, the lines written on the page, and the page's elements."""
+    done = subprocess.run([os.environ["PROGRAM"], *map(str, arguments)], capture_output=True)
+    elements = list(xml.fromstring(done.stdout).iter())
+    labels = [each.get("aria-label") for each in elements if each.get("aria-label")]
+    return done.returncode, labels, elements
+
+
+def written(labels, pattern):
+    [match] = filter(None, (re.fullmatch(pattern, label) for label in labels))
+    return match
+
+
+def count_paths(elements, css_class):
+    return sum(each.tag.endswith("path") and each.get("class") == css_class for each in elements)
+
+
+def legal_moves(state):
+    """Maps each legal move to the state after it. A stone that's frozen away is None."""
+    heights, updraft, may_freeze = state
+    aloft = [stone for stone, height in enumerate(heights) if height not in (None, 1)]
+    moves = {}
+    for one in aloft:
+        stepped = list(heights)
+        stepped[one] = 3 * heights[one] + 1 if heights[one] % 2 else heights[one] // 2
+        left = updraft + heights[one] - stepped[one]
+        if left >= 0:
+            moves[LETTERS[one]] = (tuple(stepped), left, may_freeze)
+        for other in aloft:
+            if may_freeze and one < other:
+                frozen = list(heights)
+                frozen[one], frozen[other] = heights[one] + heights[other], None
+                moves[f"{LETTERS[one]}+{LETTERS[other]}"] = (tuple(frozen), updraft, False)
+    return moves
+
+
+def is_won(state):
+    return all(height in (None, 1) for height in state[0])
+
+
+def is_stalled(state):
+    return not is_won(state) and all("+" in move for move in legal_moves(state))
+
+
+@functools.cache
+def fewest_moves(state):
+    if is_won(state):
+        return 0
+    return 1 + min(map(fewest_moves, legal_moves(state).values()), default=float("inf"))
+
+
+@functools.cache
+def longest_game(state):
+    games = ((move,) + longest_game(after) for move, after in legal_moves(state).items())
+    return max(games, key=len, default=())
+
+
+def random_game(state, rng):
+    moves = []
+    while choices := legal_moves(state):
+        moves.append(rng.choice(sorted(choices)))
+        state = choices[moves[-1]]
+    return moves
+
+
+def check_game(seed, start, moves):
+    """Plays a game that goes on until no move is left, and returns whether it was won."""
+    states = [start]
+    for move in moves:
+        states.append(legal_moves(states[-1])[move])
+    code, labels, elements = run(seed, *moves)
+    assert code == 0, (seed, moves)
+    ending = "All landed in" if is_won(states[-1]) else "Stalled for good after"
+    written(labels, rf"{ending} {len(moves)} moves?\b.*")
+    lines = sum(2 if "+" in move else 1 for move in moves)
+    assert count_paths(elements, "pencil firm") == lines, (seed, moves)
+    assert count_paths(elements, "red firm") == 0, (seed, moves)
+    assert count_paths(elements, "pencil stall") == sum(map(is_stalled, states)), (seed, moves)
+    return is_won(states[-1])
+
+
+def check_storm(seed):
+    code, labels, _ = run(seed, "--solve")
+    assert code == 0, seed
+    heights, updraft, total = written(labels, r"(.*) \+ updraft (\d+) = (\d+),.*").groups()
+    heights = tuple(map(int, heights.split(" + ")))
+    start = (heights, int(updraft), True)
+    assert sum(heights) + int(updraft) == int(total), seed
+    assert fewest_moves((heights, int(updraft), False)) == float("inf"), seed
+
+    route = re.findall(r"\w\+\w|\w", written(labels, r"Shortest win, \d+ moves: (.*)")[1])
+    assert len(route) == fewest_moves(start), seed
+    assert check_game(seed, start, route), seed
+    check_game(seed, start, longest_game(start))
+    check_game(seed, start, random_game(start, random.Random(seed)))
+    fewest_moves.cache_clear()
+    longest_game.cache_clear()
+
+
+if __name__ == "__main__":
+    for seed in [*range(30), -(2**63), 2**63 - 1]:
+        check_storm(seed)
