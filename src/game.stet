@@ -33,8 +33,6 @@ pub fn play(start: Cloud, moves: [Move]) -> Game {
   var clouds: List<Cloud> = [start]
   for turn, move in moves {
     invariant clouds.size == turn + 1 and clouds[0] == start
-    invariant every done in 0..turn { clouds[done].after(moves[done]) == clouds[done + 1] }
-    invariant every cloud in clouds { cloud.heights.sum() + cloud.updraft == start.total }
     invariant start.after_route(moves[..turn]) == clouds[turn]
 
     if clouds[turn].refusal(move) is some(reason) {

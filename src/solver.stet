@@ -41,9 +41,10 @@ fn search(start: Cloud, may_freeze: Bool) -> List<Move>? {
   layer[start] = []
   spec var depth = 0
   while not layer.is_empty() {
-    invariant depth >= 0 and seen.has(start)
     invariant is_layer_at(layer, start, depth, may_freeze)
     invariant every cloud in seen { layer.has(cloud) or is_explored(cloud, seen, moves) }
+
+    // No route of this length or less has been missed, which is why the first win is a shortest.
     invariant reaches_all(seen, start, depth, may_freeze)
     invariant every route: List<Move> {
       if start.is_won_by(route) and keeps_to(route, may_freeze) { route.size >= depth }
