@@ -19,3 +19,14 @@ SPEC.md leaves these open. Each has the answer that the program gives today.
 5. The solver's route wins if I play it myself, and I can't win in fewer moves.
 6. The page shows the game that I played, and gives the solver's route away only when I ask.
 7. A seed always gives the same puzzle.
+
+## Other rules
+- A storm has three or four stones, at different heights from 3 to 60, and an updraft of 0 to 20.
+- Its shortest win takes 12 to 30 moves, and the solver's route has a climb. Freezing on the first
+  move never wins.
+- Graphs have a log scale, and go on in a new strip after every 30 moves. The solver's is below the
+  player's. With no moves, the player's is blank, or left out if the solver's is shown.
+- Only with `--solve` does the margin say whether the player's game can still be won, which move lost
+  it, or how much longer it was than the shortest.
+- The handwriting is drawn with strokes, so a page needs no fonts. Each line's words are in its
+  `aria-label`.
