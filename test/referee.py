@@ -8,26 +8,16 @@ import os
 import random
 import re
 import subprocess
-import xml.etree.ElementTree as xml
+
+from notebook import Page
 
 LETTERS = "ABCD"
 
 
 def run(*arguments):
-    """Returns the exit code, the lines written on the page, and the page's elements."""
+    """Returns the exit code and the page."""
     done = subprocess.run([os.environ["PROGRAM"], *map(str, arguments)], capture_output=True)
-    elements = list(xml.fromstring(done.stdout).iter())
-    labels = [each.get("aria-label") for each in elements if each.get("aria-label")]
-    return done.returncode, labels, elements
-
-
-def written(labels, pattern):
-    [match] = filter(None, (re.fullmatch(pattern, label) for label in labels))
-    return match
-
-
-def count_paths(elements, css_class):
-    return sum(each.tag.endswith("path") and each.get("class") == css_class for each in elements)
+    return done.returncode, Page(done.stdout)
 
 
 def legal_moves(state):
@@ -78,32 +68,41 @@ def random_game(state, rng):
     return moves
 
 
+def read_puzzle(page):
+    """Returns the state that the picture shows, which the line of totals has to agree with."""
+    stones, updraft = page.picture()
+    assert "".join(stone.letter for stone in stones) == LETTERS[: len(stones)], stones
+    assert all(a.y <= b.y for a in stones for b in stones if a.height > b.height), stones
+    heights = tuple(stone.height for stone in stones)
+    sum_line = f"{' + '.join(map(str, heights))} + updraft {updraft} = {sum(heights) + updraft}"
+    assert page.written(r"(.*), now and after every move\.")[1] == sum_line
+    return heights, updraft, True
+
+
 def check_game(seed, start, moves):
     """Plays a game that goes on until no move is left, and returns whether it was won."""
     states = [start]
     for move in moves:
         states.append(legal_moves(states[-1])[move])
-    code, labels, elements = run(seed, *moves)
+    code, page = run(seed, *moves)
     assert code == 0, (seed, moves)
+    assert read_puzzle(page) == start, (seed, moves)
     ending = "All landed in" if is_won(states[-1]) else "Stalled for good after"
-    written(labels, rf"{ending} {len(moves)} moves?\b.*")
+    page.written(rf"{ending} {len(moves)} moves?\b.*")
     lines = sum(2 if "+" in move else 1 for move in moves)
-    assert count_paths(elements, "pencil firm") == lines, (seed, moves)
-    assert count_paths(elements, "red firm") == 0, (seed, moves)
-    assert count_paths(elements, "pencil stall") == sum(map(is_stalled, states)), (seed, moves)
+    assert sum(len(points) == 2 for points in page.outlines("pencil firm")) == lines, (seed, moves)
+    assert not page.outlines("red firm"), (seed, moves)
+    assert len(page.outlines("pencil stall")) == sum(map(is_stalled, states)), (seed, moves)
     return is_won(states[-1])
 
 
 def check_storm(seed):
-    code, labels, _ = run(seed, "--solve")
+    code, page = run(seed, "--solve")
     assert code == 0, seed
-    heights, updraft, total = written(labels, r"(.*) \+ updraft (\d+) = (\d+),.*").groups()
-    heights = tuple(map(int, heights.split(" + ")))
-    start = (heights, int(updraft), True)
-    assert sum(heights) + int(updraft) == int(total), seed
-    assert fewest_moves((heights, int(updraft), False)) == float("inf"), seed
+    heights, updraft, _ = start = read_puzzle(page)
+    assert fewest_moves((heights, updraft, False)) == float("inf"), seed
 
-    route = re.findall(r"\w\+\w|\w", written(labels, r"Shortest win, \d+ moves: (.*)")[1])
+    route = re.findall(r"\w\+\w|\w", page.written(r"Shortest win, \d+ moves: (.*)")[1])
     assert len(route) == fewest_moves(start), seed
     assert check_game(seed, start, route), seed
     check_game(seed, start, longest_game(start))
