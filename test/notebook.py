@@ -2,11 +2,14 @@
 
 It knows nothing of the game. referee.py decides whether what it reads is right.
 """
+import math
 import re
 import xml.etree.ElementTree as xml
 from typing import NamedTuple
 
 SVG = "{http://www.w3.org/2000/svg}"
+MARGIN = 192  # Remarks are to the left of this.
+COLUMNS = 30  # The moves in one strip of a graph.
 LETTER_WIDTH = 8  # Near enough to say where a line of writing ends.
 
 
@@ -39,6 +42,14 @@ def numbers(text):
 def the_one(items):
     [item] = items
     return item
+
+
+def across(line):
+    return line.x
+
+
+def upward(line):
+    return -line.y
 
 
 def middle(points):
@@ -78,6 +89,62 @@ def read_shape(element):
     return Shape(element.get("class"), list(zip(found[::2], found[1::2])))
 
 
+class Strip:
+    """One row of a graph. Its columns are counted from its axis, and its scale is on its ticks."""
+
+    def __init__(self, page, ceiling):
+        (self.axis, self.ceiling), (far_edge, _) = ceiling
+        self.column_width = (far_edge - self.axis) / COLUMNS
+        rules = page.outlines("ink light")
+        self.ground = min(
+            line[0][1] for line in rules if line[-1][0] == far_edge and line[0][1] > self.ceiling
+        )
+        self.top, self.bottom = self.ceiling - 20, self.ground + 44
+        self.shapes = [shape for shape in page.shapes if self.holds(*middle(shape.points))]
+        writing = sorted((line for line in page.writing if self.holds(line.x, line.y)), key=across)
+
+        printed = [line for line in writing if line.ink == "ink"]
+        ticks = [y for (x, y), *_ in rules if x > far_edge and self.holds(x, y)]
+        ticks.sort(reverse=True)
+        self.doubling = ticks[0] - ticks[1]
+        for power, y in enumerate(ticks):
+            label = the_one(line for line in printed if line.x > far_edge and abs(line.y - y) < 4)
+            assert label.text == str(2**power) and y == self.y(2**power), label
+        self.total = the_one(int(line.text[11:]) for line in printed if "the total, " in line.text)
+        assert self.ceiling == self.y(self.total), self.total
+
+        handwritten = [line for line in writing if line.ink != "ink"]
+        self.ink = the_one({line.ink for line in handwritten})
+        self.moves, self.updrafts = (
+            self.row(the_one(line for line in printed if line.text == title), handwritten)
+            for title in ("move", "updraft")
+        )
+        plotted = [line for line in handwritten if line.y < self.ground]
+        self.names = sorted((line for line in plotted if line.x < self.axis), key=upward)
+        self.labels = [line for line in plotted if line.x > self.axis]
+        assert len(plotted) + len(self.moves) + len(self.updrafts) == len(handwritten)
+
+    def holds(self, x, y):
+        return x > MARGIN and self.top <= y <= self.bottom
+
+    def row(self, title, writing):
+        """The entries that are level with a row's title, each with the column that it's under."""
+        entries = [line for line in writing if abs(line.y - title.y) < 4]
+        columns = [round((line.x - self.axis) / self.column_width) for line in entries]
+        assert all(abs(line.x - self.x(at)) < 3 for at, line in zip(columns, entries)), entries
+        return [(at, line.text) for at, line in zip(columns, entries)]
+
+    def x(self, column):
+        return self.axis + column * self.column_width
+
+    def y(self, height):
+        return self.ground - round(self.doubling * math.log2(height))
+
+    def marks(self, kind):
+        style = f"{self.ink} {kind}"
+        return sorted(shape.points for shape in self.shapes if shape.style == style)
+
+
 class Page:
     def __init__(self, svg):
         root = xml.fromstring(svg)
@@ -103,6 +170,19 @@ class Page:
 
     def outlines(self, style):
         return [shape.points for shape in self.shapes if shape.style == style]
+
+    def strips(self):
+        """Returns the strips of all the graphs, from the top of the page."""
+        ceilings = sorted(self.outlines("ink dashed"))
+        strips = [Strip(self, ceiling) for ceiling in ceilings]
+        assert all(upper.bottom < lower.top for upper, lower in zip(strips, strips[1:]))
+
+        # Apart from the rule under a title, pencil and red are drawn only in a strip of their own.
+        for shape in self.shapes:
+            ink, kind = shape.style.split()
+            if ink != "ink" and kind != "light":
+                assert any(strip.ink == ink and shape in strip.shapes for strip in strips), shape
+        return strips
 
     def picture(self):
         """Returns the stones that are drawn in the cloud, and the updraft below it."""
