@@ -168,6 +168,11 @@ class Page:
         """Matches the one line that fits the pattern."""
         return the_one(filter(None, (re.fullmatch(pattern, line.text) for line in self.writing)))
 
+    def text_below(self, strip):
+        """What's written in a strip's ink from there down, apart from the margin."""
+        lines = [line for line in self.writing if line.x > MARGIN and line.y > strip.bottom]
+        return " ".join(line.text for line in lines if line.ink == strip.ink)
+
     def outlines(self, style):
         return [shape.points for shape in self.shapes if shape.style == style]
 

@@ -11,15 +11,31 @@ import re
 import subprocess
 from concurrent.futures import ProcessPoolExecutor
 
-from notebook import COLUMNS, Page
+from notebook import COLUMNS, Page, encloses, middle
 
 LETTERS = "ABCD"
+SEEDS = [*range(30), -(2**63), 2**63 - 1]
+
+# Each run deals its storm again, so the ones that are played many times are quick to deal.
+MUCH_PLAYED = {2, 4, 5, 7, 9, 10, 11, 12, 13, 17, 20, 21, 23, 25, 26, 27, 28}
+
+# Games that chance seldom finds: a stall in a third strip, a stall at move 30 that the freeze
+# rescues, and a stall with four stones aloft.
+RARE_GAMES = {
+    236: "ABBBCCCACAABAACCCCCCCAABBCACCCCCCAAACC A+C AABBAAAAAAAAAAAAAAAAAA",
+    258: "DBDAAABADBDBBBBAACCBBACBCBCBDD C+D CCCCCC",
+    343: "DADD A+D",
+}
 
 
 def run(*arguments):
     """Returns the exit code and the page."""
     done = subprocess.run([os.environ["PROGRAM"], *map(str, arguments)], capture_output=True)
     return done.returncode, Page(done.stdout)
+
+
+def parse(moves):
+    return re.findall(r"\w\+\w|\w", moves)
 
 
 def legal_moves(state):
@@ -74,12 +90,68 @@ def longest_game(state):
     return max(games, key=len, default=())
 
 
-def random_game(state, rng):
-    moves = []
+class Game:
+    """Some legal moves, and then perhaps one that has to be refused."""
+
+    def __init__(self, start, moves, refused=None):
+        self.states, self.moves, self.refused = states_of(start, moves), list(moves), refused
+        self.start, self.end = start, self.states[-1]
+        self.typed = self.moves + [refused] * bool(refused)
+
+    def rings(self):
+        """Maps each turn that should be circled to its caption and the heights in the ring."""
+        rings = {}
+        if height := aloft(self.end).get(self.refused):
+            rings[len(self.moves)] = (f"needs {3 * height + 1 - height}", [height])
+        for turn, state in enumerate(self.states):
+            if is_stalled(state):
+                rings[turn] = ("stalled", list(aloft(state).values()))
+        return rings
+
+    def situations(self):
+        """Names what's special about it, so that the rare cases can be sought out and counted."""
+        found = {f"ends {place(len(self.moves))}"}
+        for turn, (caption, heights) in self.rings().items():
+            kind = "unpaid climb" if caption != "stalled" else "stall"
+            kind = "rescued stall" if turn < len(self.moves) else kind
+            found |= {f"{kind} {place(turn)}", f"ring around {len(heights)}"}
+        if self.refused:
+            kind = "climb" if self.refused in aloft(self.end) else "move"
+            found.add(f"refused {kind}" + " in a stall" * is_stalled(self.end))
+        return found
+
+
+def place(turn):
+    if turn % COLUMNS == 0:
+        return "where strips meet" if turn else "at the start"
+    return f"in strip {turn // COLUMNS + 1}"
+
+
+def random_moves(state, rng):
+    """Plays until no move is left, and puts off the freeze for a while so that games get long."""
+    moves, patience = [], rng.randrange(40)
     while choices := legal_moves(state):
-        moves.append(rng.choice(sorted(choices)))
+        steps = [move for move in choices if "+" not in move]
+        moves.append(rng.choice(steps if steps and len(moves) < patience else list(choices)))
         state = choices[moves[-1]]
     return moves
+
+
+def varied_games(start, rng):
+    """Tries many games, whole and cut short, and yields those that meet a new situation."""
+    met = set()
+    for _ in range(40):
+        moves = random_moves(start, rng)
+        for length, state in enumerate(states_of(start, moves)):
+            if length not in (0, COLUMNS, len(moves)) and rng.random() > 0.2:
+                continue
+            legal = legal_moves(state)
+            illegal = [move for move in [*LETTERS, "A+B"] if move not in legal]
+            for refused in [None, *illegal]:
+                game = Game(start, moves[:length], refused)
+                if not game.situations() <= met:
+                    met |= game.situations()
+                    yield game
 
 
 def read_puzzle(page):
@@ -134,31 +206,65 @@ def check_lines(strip, states, moves, is_last):
     assert all(math.dist((at.x, at.y), end) < 20 for at, (_, end) in zip(written, labels)), written
 
 
-def check_graph(strips, start, moves):
-    states = states_of(start, moves)
-    assert len(strips) == max(math.ceil(len(moves) / COLUMNS), 1)
+def check_rings(strip, rings):
+    """Each ring is centered on its column, and is drawn closely around its stones."""
+    drawn = sorted(strip.marks("stall"), key=middle)
+    captions = [label for label in strip.labels if not label.text.isdigit()]
+    assert len(drawn) == len(captions) == len(rings), rings
+    for outline, caption, (column, (text, heights)) in zip(drawn, captions, sorted(rings.items())):
+        x, ys = strip.x(column), [strip.y(height) for height in heights]
+        top, bottom = min(y for _, y in outline), max(y for _, y in outline)
+        assert abs(middle(outline)[0] - x) < 3, rings
+        assert all(encloses(outline, x, y) for y in ys), rings
+        assert min(ys) - top < 36 and bottom - max(ys) < 36, rings
+        assert caption.text == text and abs(caption.x - x) < 48 and 0 < caption.y - bottom < 24
+
+
+def check_graph(strips, game):
+    assert len(strips) == max(math.ceil(len(game.moves) / COLUMNS), 1)
+    rings = game.rings()
     for number, strip in enumerate(strips):
         first = number * COLUMNS
-        shown_moves = moves[first : first + COLUMNS]
-        shown_states = states[first : first + COLUMNS + 1]
-        assert strip.total == sum(start[0]) + start[1]
-        assert strip.moves == list(enumerate(shown_moves, 1))
-        assert strip.updrafts == list(enumerate(str(state[1]) for state in shown_states))
-        check_names(strip, shown_states[0])
-        check_lines(strip, shown_states, shown_moves, is_last=strip is strips[-1])
-    assert sum(len(strip.marks("stall")) for strip in strips) == sum(map(is_stalled, states))
+        moves = game.moves[first : first + COLUMNS]
+        states = game.states[first : first + COLUMNS + 1]
+        assert strip.total == sum(game.start[0]) + game.start[1]
+        assert strip.moves == list(enumerate(moves, 1))
+        assert strip.updrafts == list(enumerate(str(state[1]) for state in states))
+        check_names(strip, states[0])
+        check_lines(strip, states, moves, is_last=strip is strips[-1])
+
+        # A turn that two strips share is circled in the first.
+        turns = [turn for turn in rings if turn <= first + COLUMNS]
+        check_rings(strip, {turn - first: rings.pop(turn) for turn in turns})
 
 
-def check_game(seed, start, moves):
-    """Plays a game that goes on until no move is left."""
-    code, page = run(seed, *moves)
-    assert code == 0
-    assert read_puzzle(page) == start
-    ending = "All landed in" if is_won(states_of(start, moves)[-1]) else "Stalled for good after"
-    page.written(rf"{ending} {len(moves)} moves?\b.*")
+def report(game):
+    """How the game stands, in the words that go below its graph."""
+    count = f"{len(game.moves)} move" + "s" * (len(game.moves) != 1)
+    heights, updraft, _ = game.end
+    stones = [f"{letter} {'landed' if h == 1 else h}, " for letter, h in zip(LETTERS, heights) if h]
+    position = f"{count}: {''.join(stones)}updraft {updraft}."
+    if is_won(game.end):
+        return f"All landed in {count}."
+    if not legal_moves(game.end):
+        return f"Stalled for good after {position}"
+    if is_stalled(game.end):
+        return f"Stalled after {position} Only the freeze is left."
+    return f"After {position}"
+
+
+def check_game(seed, game):
+    code, page = run(seed, *game.typed)
+    assert code == (1 if game.refused else 0)
+    assert read_puzzle(page) == game.start
     strips = page.strips()
     assert all(strip.ink == "pencil" for strip in strips)
-    check_graph(strips, start, moves)
+    check_graph(strips, game)
+
+    expected = [re.escape(report(game))] if game.moves else []
+    if game.refused:
+        expected.append(rf"Move {len(game.typed)} \({re.escape(game.refused)}\) is refused: .*")
+    assert re.fullmatch(" ".join(expected), page.text_below(strips[-1]))
 
 
 def check_deal(seed):
@@ -168,36 +274,51 @@ def check_deal(seed):
     heights, updraft, _ = start = read_puzzle(page)
     assert fewest_moves((heights, updraft, False)) == float("inf")
 
-    route = re.findall(r"\w\+\w|\w", page.written(r"Shortest win, \d+ moves: (.*)")[1])
+    route = parse(page.written(r"Shortest win, \d+ moves: (.*)")[1])
     assert len(route) == fewest_moves(start) and is_won(states_of(start, route)[-1])
     strips = page.strips()
     assert all(strip.ink == "red" for strip in strips)
-    check_graph(strips, start, route)
+    check_graph(strips, Game(start, route))
     return start, route
-
-
-def situations(moves):
-    """Names what's special about a game, so that we know that the rare cases were tried."""
-    return {f"strip {math.ceil(len(moves) / COLUMNS)}"}
 
 
 def check_storm(seed):
     """Returns the situations that its games met."""
-    moves, met = [], set()
+    typed, met = [], set()
     try:
         start, route = check_deal(seed)
-        for moves in [route, longest_game(start), random_game(start, random.Random(seed))]:
-            check_game(seed, start, moves)
-            met |= situations(moves)
+        rng = random.Random(seed)
+        whole_games = [route, longest_game(start), random_moves(start, rng)]
+        games = [Game(start, moves) for moves in whole_games]
+        if seed in MUCH_PLAYED:
+            games += varied_games(start, rng)
+        if seed in RARE_GAMES:
+            games.append(Game(start, parse(RARE_GAMES[seed])))
+        for game in games:
+            typed = game.typed
+            check_game(seed, game)
+            met |= game.situations()
     except Exception as error:
-        raise AssertionError(f"in storm {seed}, with the moves '{' '.join(moves)}'") from error
+        raise AssertionError(f"in storm {seed}, with the moves '{' '.join(typed)}'") from error
     fewest_moves.cache_clear()
     longest_game.cache_clear()
     return met
 
 
+# Some game has to meet each of these, or the checks above would pass without having been tried.
+SITUATIONS = {
+    *(
+        f"{what} {where}"
+        for what in ("ends", "stall", "unpaid climb")
+        for where in ("in strip 1", "where strips meet", "in strip 2")
+    ),
+    *(f"ring around {stones}" for stones in (1, 2, 3, 4)),
+    *("ends at the start", "unpaid climb at the start", "stall in strip 3"),
+    *("rescued stall in strip 1", "rescued stall where strips meet"),
+    *("refused move", "refused climb in a stall"),
+}
+
 if __name__ == "__main__":
     with ProcessPoolExecutor(4) as pool:
-        met = set().union(*pool.map(check_storm, [*range(30), -(2**63), 2**63 - 1]))
-    missed = {"strip 1", "strip 2", "strip 3"} - met
-    assert not missed, f"no game had {missed}"
+        met = set().union(*pool.map(check_storm, [*SEEDS, *RARE_GAMES]))
+    assert SITUATIONS <= met, f"no game had {SITUATIONS - met}"
