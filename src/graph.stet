@@ -41,7 +41,7 @@ pub fn draw(game: Game, ink: Ink, edit top: Int) -> Html {
 
     // A label hides the dotted lines that run behind it, and never a stone's zigzag.
     for turn in first..last { marks.push(waits(strip, game, turn)) }
-    for turn in first..last { marks.push(height_label(strip, game, turn)) }
+    marks.push(height_labels(strip, game, last))
     for turn in first..last { marks.push(zigzag(strip, game, turn)) }
     marks.push(stalls(strip, game, last))
     marks.push(ledger(strip, game, last))
@@ -119,16 +119,23 @@ fn zigzag(strip: Strip, game: Game, turn: Size) -> Html {
   "{marks}"
 }
 
-fn height_label(strip: Strip, game: Game, turn: Size) -> Html {
-  height = game.clouds[turn + 1].heights[moved_stone(game, turn)]
-  if height == 1 { return "" }
-  at = label_place(strip.point(turn + 1, height), height, game.moves[turn] is :freeze(_, _))
-  number = "{height}"
-  reach = pen.pixels(pen.width(number, 11) / 2.0) + 2
-  """
-    <ellipse cx='{at.x}' cy='{at.y - 4}' rx='{reach}' ry='6' fill='{paper.color}'/>
-    {pen.write(number, at, 11, strip.ink, :middle)}
-    """
+// The height that each move reached. A label that would overlap the one before is moved right.
+fn height_labels(strip: Strip, game: Game, last: Size) -> Html {
+  var marks = List<Html>(), previous_end: Point? = none
+  for turn in strip.first..last {
+    height = game.clouds[turn + 1].heights[moved_stone(game, turn)]
+    if height == 1 { continue }
+    number = "{height}"
+    half_width = pen.pixels(pen.width(number, 11) / 2.0)
+    reach = half_width + 2
+    var at = label_place(strip.point(turn + 1, height), height, game.moves[turn] is :freeze(_, _))
+    if previous_end is some(end) and (end.y - at.y).abs() < 10 { at.x = max(at.x, end.x + reach) }
+    previous_end = Point { ..at, x: at.x + half_width }
+    marks.push("<ellipse cx='{at.x}' cy='{at.y - 4}' rx='{reach}' ry='6' fill='{paper.color}'/>\n")
+    marks.push(pen.write(number, at, 11, strip.ink, :middle))
+  }
+
+  "{marks}"
 }
 
 // The stone that a move leaves at a new height.

@@ -66,3 +66,19 @@ test "the graph is labeled with each height reached, each move and the updraft" 
   expect penciled
     == ["B 5", "A 6", "3", "16", "19", "stalled", "9", "12", "A", "1", "B", "1", "A+B"]
 }
+
+test "a height label is moved aside if it would rub out the one before" {
+  // B climbs to 40, and the freeze then makes 36, whose label goes above it and to the left.
+  svg = plotted(Cloud([15, 13, 21], 54), "B A+C")
+  patches = svg.lines().filter_map(line => {
+    patch = try line.strip_prefix("<ellipse ")
+    patch.split('\'').filter_map(word => word.to_int())
+  })
+
+  [[first_x, first_y, first_reach, _], [second_x, second_y, second_reach, _]] =
+    patches else panic("each move has a label")
+
+  // A patch reaches two pixels past its number.
+  expect (first_y - second_y).abs() < 10
+  expect second_x - second_reach >= first_x + first_reach - 2
+}

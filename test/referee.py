@@ -19,9 +19,10 @@ SEEDS = [*range(30), -(2**63), 2**63 - 1]
 # Each run deals its storm again, so the ones that are played many times are quick to deal.
 MUCH_PLAYED = {2, 4, 5, 7, 9, 10, 11, 12, 13, 17, 20, 21, 23, 25, 26, 27, 28}
 
-# Games that chance seldom finds: a stall in a third strip, a stall at move 30 that the freeze
-# rescues, and a stall with four stones aloft.
+# Games that chance seldom finds: two labels that want the same place, a stall in a third strip,
+# a stall at move 30 that the freeze rescues, and a stall with four stones aloft.
 RARE_GAMES = {
+    22: "ACADDDDB A+C",
     236: "ABBBCCCACAABAACCCCCCCAABBCACCCCCCAAACC A+C AABBAAAAAAAAAAAAAAAAAA",
     258: "DBDAAABADBDBBBBAACCBBACBCBCBDD C+D CCCCCC",
     343: "DADD A+D",
@@ -204,6 +205,9 @@ def check_lines(strip, states, moves, is_last):
     written = [label for label in strip.labels if label.text.isdigit()]
     assert [label.text for label in written] == [text for text, _ in labels]
     assert all(math.dist((at.x, at.y), end) < 20 for at, (_, end) in zip(written, labels)), written
+    for one, other in zip(written, written[1:]):
+        is_beside = other.x - one.x >= 3 * len(one.text + other.text)
+        assert is_beside or abs(one.y - other.y) >= 10, ("two labels overlap", one, other)
 
 
 def check_rings(strip, rings):
@@ -320,5 +324,5 @@ SITUATIONS = {
 
 if __name__ == "__main__":
     with ProcessPoolExecutor(4) as pool:
-        met = set().union(*pool.map(check_storm, [*SEEDS, *RARE_GAMES]))
+        met = set().union(*pool.map(check_storm, {*SEEDS, *RARE_GAMES}))
     assert SITUATIONS <= met, f"no game had {SITUATIONS - met}"
