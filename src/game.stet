@@ -11,6 +11,7 @@ pub type Game {
 }
   claim @clouds.size == @moves.size + 1
   claim every turn, move in @moves { @clouds[turn].after(move) == @clouds[turn + 1] }
+  claim @clouds[0].after_route(@moves) == @clouds[@moves.size]
 
   // From the first turn to the last, the heights and the updraft make the same total.
   claim every cloud in @clouds { cloud.heights.sum() + cloud.updraft == @clouds[0].total }
@@ -57,6 +58,13 @@ proof fn refusal_spoils_route(start: Cloud, route: [Move], count: Size) {
 pub fn Game.start(self) -> read Cloud { @clouds[0] }
 
 pub fn Game.end(self) -> read Cloud { @clouds[@moves.size] }
+
+// Whether the game is won, and its start can't be won in fewer moves.
+pub spec fn Game.is_shortest_win(self) -> Bool {
+  @start().is_won_by(@moves) and every route: List<Move> {
+    if @start().is_won_by(route) { route.size >= @moves.size }
+  }
+}
 
 // A cloud is stalled while its freeze could still rescue it, and lost when no move is left.
 pub type Outcome = won | aloft | stalled | lost

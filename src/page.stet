@@ -21,6 +21,11 @@ const method = [
 ]
 
 pub fn draw(notes: Notes) -> Html {
+  // What's drawn in red is a shortest win of the player's own storm.
+  proved require if notes.solved is some(solved) {
+    solved.start() == notes.played.start() and solved.is_shortest_win()
+  }
+
   start = notes.played.start()
   var marks: List<Html> = [
     heading(notes.seed),

@@ -3,7 +3,7 @@ import random
 import ./game { Game }
 import ./notation { letter }
 import ./rules { Cloud }
-import ./solver
+import ./verdict
 
 const asides = [
   "Barometer falling. Tea likewise.",
@@ -69,15 +69,13 @@ pub fn on_game(played: Game) -> Str {
 
 // Compares the player's game with the solver's.
 pub fn on_solution(played: Game, solved: Game) -> Text {
-  if played.moves.is_empty() { return "There is no shorter way. I have looked." }
-  if fatal_move(played) is some(number) { return "Your move {number} is where it was lost." }
-  if played.outcome() != :won { return "Your storm can still be won from where it stands." }
-  extra = played.moves.size - solved.moves.size
-  if extra == 0 { return "Yours is as short as mine. Publish!" }
-  "Yours took {extra.with_noun("move", "moves")} more. The scenic route."
-}
+  proved require solved.start() == played.start() and solved.is_shortest_win()
 
-// The number of the first move after which the game couldn't be won.
-fn fatal_move(played: Game) -> Int? {
-  played.clouds.find_where(cloud => solver.solve(cloud) is none)
+  if played.moves.is_empty() { return "There is no shorter way. I have looked." }
+  match verdict.judge(played, solved) {
+    :lost_at(number) => "Your move {number} is where it was lost."
+    :still_winnable => "Your storm can still be won from where it stands."
+    :won(0) => "Yours is as short as mine. Publish!"
+    :won(extra) => "Yours took {extra.with_noun("move", "moves")} more. The scenic route."
+  }
 }

@@ -165,3 +165,7 @@ pub spec fn Cloud.after_route(self, route: [Move]) -> Cloud? {
 pub spec fn Cloud.is_won_by(self, route: [Move]) -> Bool {
   @after_route(route) is some(end) and end.is_won()
 }
+
+pub spec fn Cloud.can_be_won(self) -> Bool {
+  any route: List<Move> { @is_won_by(route) }
+}

@@ -173,6 +173,9 @@ class Page:
         lines = [line for line in self.writing if line.x > MARGIN and line.y > strip.bottom]
         return " ".join(line.text for line in lines if line.ink == strip.ink)
 
+    def margin(self, ink):
+        return " ".join(line.text for line in self.writing if line.x < MARGIN and line.ink == ink)
+
     def outlines(self, style):
         return [shape.points for shape in self.shapes if shape.style == style]
 

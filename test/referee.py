@@ -82,7 +82,11 @@ def is_stalled(state):
 def fewest_moves(state):
     if is_won(state):
         return 0
-    return 1 + min(map(fewest_moves, legal_moves(state).values()), default=float("inf"))
+    return 1 + min(map(fewest_moves, legal_moves(state).values()), default=math.inf)
+
+
+def can_be_won(state):
+    return fewest_moves(state) < math.inf
 
 
 @functools.cache
@@ -109,6 +113,13 @@ class Game:
                 rings[turn] = ("stalled", list(aloft(state).values()))
         return rings
 
+    def fatal_move(self):
+        """The number of the first move after which no win was left, or None."""
+        return next((turn for turn, state in enumerate(self.states) if not can_be_won(state)), None)
+
+    def extra_moves(self):
+        return len(self.moves) - fewest_moves(self.start)
+
     def situations(self):
         """Names what's special about it, so that the rare cases can be sought out and counted."""
         found = {f"ends {place(len(self.moves))}"}
@@ -119,6 +130,13 @@ class Game:
         if self.refused:
             kind = "climb" if self.refused in aloft(self.end) else "move"
             found.add(f"refused {kind}" + " in a stall" * is_stalled(self.end))
+        if fatal := self.fatal_move():
+            found.add("lost by a freeze" if "+" in self.moves[fatal - 1] else "lost by a step")
+            found.add({1: "lost at once", len(self.moves): "just lost"}.get(fatal, "lost earlier"))
+        elif is_won(self.end):
+            found.add("won in " + {0: "the fewest"}.get(self.extra_moves(), "more"))
+        elif self.moves:
+            found.add("winnable" + " in a stall" * is_stalled(self.end))
         return found
 
 
@@ -242,9 +260,13 @@ def check_graph(strips, game):
         check_rings(strip, {turn - first: rings.pop(turn) for turn in turns})
 
 
+def count_moves(count):
+    return f"{count} move" + "s" * (count != 1)
+
+
 def report(game):
     """How the game stands, in the words that go below its graph."""
-    count = f"{len(game.moves)} move" + "s" * (len(game.moves) != 1)
+    count = count_moves(len(game.moves))
     heights, updraft, _ = game.end
     stones = [f"{letter} {'landed' if h == 1 else h}, " for letter, h in zip(LETTERS, heights) if h]
     position = f"{count}: {''.join(stones)}updraft {updraft}."
@@ -271,12 +293,38 @@ def check_game(seed, game):
     assert re.fullmatch(" ".join(expected), page.text_below(strips[-1]))
 
 
+def verdict(game):
+    if not game.moves:
+        return "There is no shorter way. I have looked."
+    if fatal := game.fatal_move():
+        return f"Your move {fatal} is where it was lost."
+    if not is_won(game.end):
+        return "Your storm can still be won from where it stands."
+    if extra := game.extra_moves():
+        return f"Yours took {count_moves(extra)} more. The scenic route."
+    return "Yours is as short as mine. Publish!"
+
+
+def check_solved_game(seed, game, route):
+    """With --solve, the player's graph is above the solver's, and the margin judges the game."""
+    code, page = run(seed, *game.typed, "--solve")
+    assert code == (1 if game.refused else 0)
+    assert page.margin("red") == verdict(game)
+    *penciled, red = page.strips()
+    assert red.ink == "red" and all(strip.ink == "pencil" for strip in penciled)
+    check_graph([red], Game(game.start, route))
+    if game.typed:
+        check_graph(penciled, game)
+    else:
+        assert not penciled
+
+
 def check_deal(seed):
     """Returns the storm's first state and the solver's route."""
     code, page = run(seed, "--solve")
     assert code == 0
     heights, updraft, _ = start = read_puzzle(page)
-    assert fewest_moves((heights, updraft, False)) == float("inf")
+    assert fewest_moves((heights, updraft, False)) == math.inf
 
     route = parse(page.written(r"Shortest win, \d+ moves: (.*)")[1])
     assert len(route) == fewest_moves(start) and is_won(states_of(start, route)[-1])
@@ -301,6 +349,8 @@ def check_storm(seed):
         for game in games:
             typed = game.typed
             check_game(seed, game)
+            if seed in MUCH_PLAYED:
+                check_solved_game(seed, game, route)
             met |= game.situations()
     except Exception as error:
         raise AssertionError(f"in storm {seed}, with the moves '{' '.join(typed)}'") from error
@@ -320,6 +370,8 @@ SITUATIONS = {
     *("ends at the start", "unpaid climb at the start", "stall in strip 3"),
     *("rescued stall in strip 1", "rescued stall where strips meet"),
     *("refused move", "refused climb in a stall"),
+    *("lost by a freeze", "lost by a step", "lost at once", "just lost", "lost earlier"),
+    *("winnable", "winnable in a stall", "won in the fewest", "won in more"),
 }
 
 if __name__ == "__main__":

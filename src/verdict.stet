@@ -1,0 +1,29 @@
+// What the solver makes of the player's game. The margin states it as fact.
+import ./game { Game }
+import ./solver
+
+// Moves are numbered from 1, so move N is the one that leads to `clouds[N]`.
+pub type Verdict = lost_at(number: Int) | still_winnable | won(extra_moves: Int)
+
+pub fn judge(played: Game, solved: Game) -> Verdict {
+  proved require solved.start() == played.start() and solved.is_shortest_win()
+
+  claim (result is :won(_)) == played.end().is_won()
+  claim (result is :still_winnable) == (played.end().can_be_won() and not played.end().is_won())
+  claim if result is :won(extra) {
+    extra >= 0 and played.moves.size == solved.moves.size + extra
+  }
+
+  // The blame falls on a move that the player made. The game could be won just before it, and at
+  // no turn since.
+  claim if result is :lost_at(number) {
+    1 <= number <= played.moves.size
+      and played.clouds[number - 1].can_be_won()
+      and every cloud in played.clouds[number..] { not cloud.can_be_won() }
+  }
+
+  if played.end().is_won() { return :won(played.moves.size - solved.moves.size) }
+  last_chance = played.clouds.find_last_where(cloud => solver.solve(cloud) is not none)
+    else panic("the storm can be won from its start")
+  if last_chance == played.moves.size { :still_winnable } else { :lost_at(last_chance + 1) }
+}
