@@ -5,6 +5,8 @@ import ./game
 import ./notation
 import ./page
 import ./puzzle
+import ./solver
+import ./verdict
 import ./words
 
 // Deals a storm of hailstones, plays your moves, and writes it up as an SVG page.
@@ -19,6 +21,18 @@ Options is cli.Cli {
   seed as "SEED", moves as "MOVES", solve as "-s --solve", out as "-o --out"
 }
 
+// Nothing is given away unasked. Apart from dealing, there are two ways to learn what the solver
+// knows, and neither is taken without --solve, whatever the ink and wherever the words would go.
+claim never uses solver.search except [puzzle.deal, verdict.judge]
+
+claim before puzzle.Puzzle.solved(_) {
+  any cli.read<Options>(_, _, _, _, _) returned options { options.solve }
+}
+
+claim before verdict.judge(_, _) {
+  any cli.read<Options>(_, _, _, _, _) returned options { options.solve }
+}
+
 fn main() -> u8 {
   options = cli.read<Options>("hailstone") catch e { return cli.report(e) }
   moves = notation.parse(options.moves.join(" ")) catch e {
@@ -30,7 +44,7 @@ fn main() -> u8 {
 
   dealt = puzzle.deal(options.seed)
   played = game.play(dealt.start, moves)
-  solved = if options.solve { game.play(dealt.start, dealt.solution) } else { none }
+  solved = if options.solve { dealt.solved() } else { none }
   svg = page.draw(page.Notes { seed: options.seed, played, solved }).xml()
   io.save_or_print(options.out?.path(), add => add(svg)) catch e {
     return io.report(3, "hailstone: the page wasn't written: {e}")
@@ -38,7 +52,7 @@ fn main() -> u8 {
 
   io.print_error("Storm {options.seed}: {words.position(dealt.start)}.")
   for line in words.report(played) { io.print_error(line) }
-  if options.solve { io.print_error(words.solution(dealt.solution)) }
+  if solved is some(best) { io.print_error(words.solution(best.moves)) }
 
   if played.refused is none { 0 } else { 1 }
 }

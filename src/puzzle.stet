@@ -1,5 +1,6 @@
 // Deals a puzzle from a seed, by drawing clouds until one is fair and worth playing.
 import random
+import ./game { Game }
 import ./rules { Cloud, Move }
 import ./solver
 
@@ -10,7 +11,8 @@ const strongest_updraft = 20
 const fewest_moves = 12
 const most_moves = 30
 
-pub type Puzzle { pub readonly start: Cloud, pub readonly solution: List<Move> }
+// The solution is private, so that `solved` is the only way to learn anything of it.
+pub type Puzzle { pub readonly start: Cloud, solution: List<Move> }
   // It can be won, and by nothing shorter than its solution.
   claim @start.is_won_by(@solution)
   claim every route: List<Move> {
@@ -29,6 +31,12 @@ pub fn Puzzle.of(take start: Cloud) -> Puzzle? {
   if solver.can_win_without_freeze(start) { return none }
   solution = try solver.solve(start)
   Puzzle { start, solution }
+}
+
+pub fn Puzzle.solved(self) -> Game {
+  claim result.start() == @start and result.is_shortest_win()
+
+  game.play(@start, @solution)
 }
 
 // Good clouds are common, so this takes few draws. That it ends is only tested.

@@ -112,6 +112,7 @@ class Strip:
             assert label.text == str(2**power) and y == self.y(2**power), label
         self.total = the_one(int(line.text[11:]) for line in printed if "the total, " in line.text)
         assert self.ceiling == self.y(self.total), self.total
+        assert len(printed) == len(ticks) + 3, "there's more than the scale, total and row titles"
 
         handwritten = [line for line in writing if line.ink != "ink"]
         self.ink = the_one({line.ink for line in handwritten})
@@ -168,10 +169,10 @@ class Page:
         """Matches the one line that fits the pattern."""
         return the_one(filter(None, (re.fullmatch(pattern, line.text) for line in self.writing)))
 
-    def text_below(self, strip):
-        """What's written in a strip's ink from there down, apart from the margin."""
-        lines = [line for line in self.writing if line.x > MARGIN and line.y > strip.bottom]
-        return " ".join(line.text for line in lines if line.ink == strip.ink)
+    def outside(self, strips, ink):
+        """The lines in one ink that are neither in a strip nor in the margin."""
+        lines = [line for line in self.writing if line.x > MARGIN and line.ink == ink]
+        return [line.text for line in lines if not any(s.holds(line.x, line.y) for s in strips)]
 
     def margin(self, ink):
         return " ".join(line.text for line in self.writing if line.x < MARGIN and line.ink == ink)

@@ -30,9 +30,9 @@ RARE_GAMES = {
 
 
 def run(*arguments):
-    """Returns the exit code and the page."""
+    """Returns the exit code, the page, and the lines that went to the terminal."""
     done = subprocess.run([os.environ["PROGRAM"], *map(str, arguments)], capture_output=True)
-    return done.returncode, Page(done.stdout)
+    return done.returncode, Page(done.stdout), done.stderr.decode().splitlines()
 
 
 def parse(moves):
@@ -137,6 +137,9 @@ class Game:
             found.add("won in " + {0: "the fewest"}.get(self.extra_moves(), "more"))
         elif self.moves:
             found.add("winnable" + " in a stall" * is_stalled(self.end))
+        if self.moves and not self.refused and legal_moves(self.end) and not is_stalled(self.end):
+            ice = "with ice" if self.end[2] else "without ice"
+            found.add(f"doomed {ice}" if fatal else f"alive {ice}")
         return found
 
 
@@ -264,23 +267,56 @@ def count_moves(count):
     return f"{count} move" + "s" * (count != 1)
 
 
+def position(state):
+    heights, updraft, _ = state
+    stones = [f"{letter} {'landed' if h == 1 else h}, " for letter, h in zip(LETTERS, heights) if h]
+    return f"{''.join(stones)}updraft {updraft}."
+
+
 def report(game):
     """How the game stands, in the words that go below its graph."""
     count = count_moves(len(game.moves))
-    heights, updraft, _ = game.end
-    stones = [f"{letter} {'landed' if h == 1 else h}, " for letter, h in zip(LETTERS, heights) if h]
-    position = f"{count}: {''.join(stones)}updraft {updraft}."
     if is_won(game.end):
         return f"All landed in {count}."
     if not legal_moves(game.end):
-        return f"Stalled for good after {position}"
+        return f"Stalled for good after {count}: {position(game.end)}"
     if is_stalled(game.end):
-        return f"Stalled after {position} Only the freeze is left."
-    return f"After {position}"
+        return f"Stalled after {count}: {position(game.end)} Only the freeze is left."
+    return f"After {count}: {position(game.end)}"
 
 
-def check_game(seed, game):
-    code, page = run(seed, *game.typed)
+def refusal(game):
+    """Gives a pattern for the line about the refused move."""
+    why = "there is no stone .|. has landed|. is frozen into another stone|the freeze is spent"
+    if height := aloft(game.end).get(game.refused):
+        why = f"the climb costs {3 * height + 1 - height}, and the updraft has {game.end[1]}"
+    return rf"Move {len(game.typed)} \({re.escape(game.refused)}\) is refused: ({why})\."
+
+
+def pencil_remark(game):
+    """It depends only on what the player can see, and never on whether a win is left."""
+    if game.refused:
+        is_unpaid = game.refused in aloft(game.end)
+        return "The updraft gives no credit." if is_unpaid else "Not even weather may do that."
+    if not game.moves:
+        return "Pencil sharpened. Each fall is three squares down."
+    if is_won(game.end):
+        return "All down! Sweep the yard."
+    if not legal_moves(game.end):
+        return "Still up there, for all I know. Rub out and try again."
+    if is_stalled(game.end):
+        return "Dead calm. It is the freeze or nothing."
+    may_freeze = game.end[2]
+    return "Freeze still in hand. Patience." if may_freeze else "No more ice. Arithmetic from here."
+
+
+def inked_words(page, strips):
+    return page.margin("ink"), page.outside(strips, "ink")
+
+
+def check_game(seed, game, inked):
+    """Accounts for every word on the page and in the terminal, so that none can be a hint."""
+    code, page, terminal = run(seed, *game.typed)
     assert code == (1 if game.refused else 0)
     assert read_puzzle(page) == game.start
     strips = page.strips()
@@ -288,9 +324,15 @@ def check_game(seed, game):
     check_graph(strips, game)
 
     expected = [re.escape(report(game))] if game.moves else []
-    if game.refused:
-        expected.append(rf"Move {len(game.typed)} \({re.escape(game.refused)}\) is refused: .*")
-    assert re.fullmatch(" ".join(expected), page.text_below(strips[-1]))
+    expected += [refusal(game)] if game.refused else []
+    title, *below = page.outside(strips, "pencil")
+    assert title == "Observations" and re.fullmatch(" ".join(expected), " ".join(below))
+    assert terminal[0] == f"Storm {seed}: {position(game.start)}"
+    assert " ".join(terminal[1:]) == " ".join(below)
+    assert page.margin("pencil") == pencil_remark(game)
+    assert inked_words(page, strips) == inked
+    assert all(line.ink != "red" for line in page.writing)
+    assert all("red" not in shape.style for shape in page.shapes)
 
 
 def verdict(game):
@@ -307,7 +349,7 @@ def verdict(game):
 
 def check_solved_game(seed, game, route):
     """With --solve, the player's graph is above the solver's, and the margin judges the game."""
-    code, page = run(seed, *game.typed, "--solve")
+    code, page, _ = run(seed, *game.typed, "--solve")
     assert code == (1 if game.refused else 0)
     assert page.margin("red") == verdict(game)
     *penciled, red = page.strips()
@@ -320,8 +362,8 @@ def check_solved_game(seed, game, route):
 
 
 def check_deal(seed):
-    """Returns the storm's first state and the solver's route."""
-    code, page = run(seed, "--solve")
+    """Returns the storm's first state, the solver's route, and the words that no move changes."""
+    code, page, _ = run(seed, "--solve")
     assert code == 0
     heights, updraft, _ = start = read_puzzle(page)
     assert fewest_moves((heights, updraft, False)) == math.inf
@@ -331,14 +373,14 @@ def check_deal(seed):
     strips = page.strips()
     assert all(strip.ink == "red" for strip in strips)
     check_graph(strips, Game(start, route))
-    return start, route
+    return start, route, inked_words(page, strips)
 
 
 def check_storm(seed):
     """Returns the situations that its games met."""
     typed, met = [], set()
     try:
-        start, route = check_deal(seed)
+        start, route, inked = check_deal(seed)
         rng = random.Random(seed)
         whole_games = [route, longest_game(start), random_moves(start, rng)]
         games = [Game(start, moves) for moves in whole_games]
@@ -348,7 +390,7 @@ def check_storm(seed):
             games.append(Game(start, parse(RARE_GAMES[seed])))
         for game in games:
             typed = game.typed
-            check_game(seed, game)
+            check_game(seed, game, inked)
             if seed in MUCH_PLAYED:
                 check_solved_game(seed, game, route)
             met |= game.situations()
@@ -372,6 +414,7 @@ SITUATIONS = {
     *("refused move", "refused climb in a stall"),
     *("lost by a freeze", "lost by a step", "lost at once", "just lost", "lost earlier"),
     *("winnable", "winnable in a stall", "won in the fewest", "won in more"),
+    *("doomed with ice", "doomed without ice", "alive with ice", "alive without ice"),
 }
 
 if __name__ == "__main__":
