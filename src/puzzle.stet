@@ -1,4 +1,6 @@
 // Deals a puzzle from a seed, by drawing clouds until one is fair and worth playing.
+part proofs/puzzle
+
 import random
 import ./game { Game }
 import ./rules { Cloud, Move }
@@ -40,7 +42,17 @@ pub fn Puzzle.solved(self) -> Game {
 }
 
 // Good clouds are common, so this takes few draws. That it ends is only tested.
-pub fn deal(seed: Int) -> Puzzle {
+pub fn deal(seed: Int) -> Puzzle uses nothing {
+  // These numbers are the ones in NOTES.md, so that a change to a constant above is noticed.
+  claim is_within_bounds(result.start)
+  claim 12 <= result.solution.size <= 30
+  claim climbs(result.start, result.solution)
+
+  // No win begins with the freeze.
+  claim every route: List<Move> {
+    if result.start.is_won_by(route) { route.first() is some(:step(_)) }
+  }
+
   var rng = random.new(seed)
   stones: Size = 3 + rng.below(2)
   loop {
@@ -49,7 +61,29 @@ pub fn deal(seed: Int) -> Puzzle {
   }
 }
 
+spec fn is_within_bounds(cloud: Cloud) -> Bool {
+  3 <= cloud.heights.size <= 4
+    and cloud.updraft <= 20
+    and not cloud.is_freeze_spent
+    and every stone, height in cloud.heights {
+      3 <= height <= 60 and not cloud.heights[..stone].has(height)
+    }
+}
+
+// Whether some move of the route is a step by a stone whose height is odd.
+spec fn climbs(start: Cloud, route: [Move]) -> Bool {
+  any turn, move in route {
+    move is :step(stone)
+      and start.after_route(route[..turn]) is some(cloud)
+      and cloud.is_aloft(stone)
+      and cloud.heights[stone] % 2 == 1
+  }
+}
+
 fn draw_cloud(edit rng: random.Rng, stones: Size) -> Cloud {
+  require 3 <= stones <= 4
+  claim is_within_bounds(result)
+
   var heights = List<Size>()
   while heights.size < stones {
     _ = heights.push_unique(lowest_start + rng.below(highest_start - lowest_start + 1))
@@ -65,8 +99,12 @@ fn Puzzle.is_worth_playing(self) -> Bool {
 }
 
 fn Puzzle.has_climb(self) -> Bool {
+  claim if result { climbs(@start, @solution) }
+
   var cloud = copy @start
-  for move in @solution {
+  for turn, move in @solution {
+    invariant @start.after_route(@solution[..turn]) == cloud
+
     next = cloud.after(move) else panic("a solution's moves are legal")
     if next.updraft < cloud.updraft { return true }
     cloud = next
@@ -76,12 +114,30 @@ fn Puzzle.has_climb(self) -> Bool {
 }
 
 fn Puzzle.can_open_with_freeze(self) -> Bool {
+  claim if not result {
+    every route: List<Move> {
+      if @start.is_won_by(route) { route.first() is not some(:freeze(_, _)) }
+    }
+  }
+
   for one in 0..@start.heights.size {
+    invariant every high in 0..one {
+      every low in 0..high { is_dead_end(@start, :freeze(high, low)) }
+    }
+
     for other in 0..one {
+      invariant every low in 0..other { is_dead_end(@start, :freeze(one, low)) }
+
       if @start.after(:freeze(one, other)) is some(frozen) and solver.solve(frozen) is not none {
         return true
       }
     }
+  }
+
+  prove every route: List<Move> {
+    if route.first() is some(:freeze(_, _)) { not @start.is_won_by(route) }
+  } by {
+    opening_loses(@start, route)
   }
 
   false

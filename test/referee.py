@@ -10,11 +10,15 @@ import random
 import re
 import subprocess
 from concurrent.futures import ProcessPoolExecutor
+from pathlib import Path
 
 from notebook import COLUMNS, Page, encloses, middle
 
 LETTERS = "ABCD"
 SEEDS = [*range(30), -(2**63), 2**63 - 1]
+
+# What each seed dealt when it was first published, which no later change may alter.
+DEALS = Path(__file__).with_name("deals.txt").read_text().splitlines()
 
 # Each run deals its storm again, so the ones that are played many times are quick to deal.
 MUCH_PLAYED = {2, 4, 5, 7, 9, 10, 11, 12, 13, 17, 20, 21, 23, 25, 26, 27, 28}
@@ -361,15 +365,36 @@ def check_solved_game(seed, game, route):
         assert not penciled
 
 
+def peak(height):
+    """The highest that a stone would go if the updraft never ran out."""
+    return 1 if height == 1 else max(height, peak(3 * height + 1 if height % 2 else height // 2))
+
+
+def check_storm_remark(page, start):
+    remark = page.margin("ink")
+    letter, highest, reason = re.match(r"Alone, (.) would soar to (\S+)\. (.*?\.)", remark).groups()
+    heights, total = aloft(start), sum(start[0]) + start[1]
+    assert highest == f"{max(map(peak, heights.values())):,}" == f"{peak(heights[letter]):,}"
+    if peak(heights[letter]) > total:
+        assert reason == f"The whole cloud holds {total}."
+    else:
+        assert reason == "The others will not spare enough for every climb."
+
+
 def check_deal(seed):
     """Returns the storm's first state, the solver's route, and the words that no move changes."""
     code, page, _ = run(seed, "--solve")
     assert code == 0
     heights, updraft, _ = start = read_puzzle(page)
-    assert fewest_moves((heights, updraft, False)) == math.inf
+    assert f"Storm {seed}: {position(start)}" in DEALS
+    assert not can_be_won((heights, updraft, False))
+    assert not any(can_be_won(after) for move, after in legal_moves(start).items() if "+" in move)
+    check_storm_remark(page, start)
 
     route = parse(page.written(r"Shortest win, \d+ moves: (.*)")[1])
-    assert len(route) == fewest_moves(start) and is_won(states_of(start, route)[-1])
+    states = states_of(start, route)
+    assert 12 <= len(route) == fewest_moves(start) <= 30 and is_won(states[-1])
+    assert any(aloft(state).get(move, 0) % 2 for state, move in zip(states, route)), "no climb"
     strips = page.strips()
     assert all(strip.ink == "red" for strip in strips)
     check_graph(strips, Game(start, route))

@@ -1,0 +1,32 @@
+// Why no win begins with the freeze, once each pair of stones has been tried.
+part of puzzle
+
+spec fn is_dead_end(start: Cloud, move: Move) -> Bool {
+  if start.after(move) is some(next) { not next.can_be_won() }
+}
+
+// Each pair is tried in just one order, since the other order freezes them alike.
+proof fn opening_loses(start: Cloud, route: List<Move>) {
+  require route.first() is some(:freeze(_, _))
+  require every high in 0..start.heights.size {
+    every low in 0..high { is_dead_end(start, :freeze(high, low)) }
+  }
+
+  claim not start.is_won_by(route)
+
+  first_move_then_rest(start, route)
+  if route[0] is :freeze(one, other) and start.after(route[0]) is some(next) {
+    prove start.after(:freeze(max(one, other), min(one, other))) == next
+    prove is_dead_end(start, :freeze(max(one, other), min(one, other)))
+    prove not next.is_won_by(route[1..])
+  }
+}
+
+// A route can be read from its first move, as well as from its last.
+proof fn first_move_then_rest(start: Cloud, route: [Move]) {
+  require route.size > 0
+  claim start.after_route(route)
+    == if start.after(route[0]) is some(next) { next.after_route(route[1..]) } else { none }
+
+  if route.size > 1 { first_move_then_rest(start, route[..route.size - 1]) }
+}
