@@ -23,12 +23,13 @@ pub fn play(start: Cloud, moves: [Move]) -> Game {
   // A winning route, such as the solver's, is played to its end.
   claim if start.is_won_by(moves) { result.moves == moves and result.end().is_won() }
 
-  // Play stops early only at an illegal move.
+  // Play stops early only at an illegal move, and gives a true reason.
   claim match result.refused {
     none => result.moves == moves
     some(refused) => result.moves.size < moves.size
       and refused.move == moves[result.moves.size]
       and not result.end().allows(refused.move)
+      and result.end().bears_out(refused.move, refused.reason)
   }
 
   var clouds: List<Cloud> = [start]
@@ -72,6 +73,7 @@ pub type Outcome = won | aloft | stalled | lost
 pub fn Game.outcome(self) -> Outcome {
   claim (result == :won) == @end().is_won()
   claim (result == :lost) == (not @end().is_won() and every move: Move { not @end().allows(move) })
+  claim (result == :aloft) == any stone in 0..@end().heights.size { @end().allows(:step(stone)) }
 
   end = @end()
   if end.is_won() { return :won }

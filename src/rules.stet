@@ -52,7 +52,11 @@ pub fn Cloud.is_stalled(self) -> Bool {
 }
 
 // What the updraft pays to lift an odd stone.
-pub fn climb_cost(height: Size) -> Int { 2 * height + 1 }
+pub fn climb_cost(height: Size) -> Int {
+  claim height + result == 3 * height + 1
+
+  2 * height + 1
+}
 
 fn can_step(height: Size, updraft: Size) -> Bool {
   height % 2 == 0 or climb_cost(height) <= updraft
@@ -75,9 +79,29 @@ pub spec fn Cloud.allows(self, move: Move) -> Bool {
   }
 }
 
+// Whether a reason is true of this cloud and this move.
+pub spec fn Cloud.bears_out(self, move: Move, reason: Refusal) -> Bool {
+  match reason {
+    :no_such_stone(stone) => involves(move, stone) and stone >= @heights.size
+    :landed(stone) => involves(move, stone) and @heights.get(stone) == 1
+    :frozen_away(stone) => involves(move, stone) and @heights.get(stone) == 0
+    :weak_updraft(stone) => move == :step(stone) and @is_aloft(stone) and not @allows(move)
+    :same_stone => move is :freeze(one, other) and one == other
+    :freeze_spent => move is :freeze(_, _) and @is_freeze_spent
+  }
+}
+
+spec fn involves(move: Move, stone: Stone) -> Bool {
+  match move {
+    :step(stepped) => stone == stepped
+    :freeze(one, other) => stone == one or stone == other
+  }
+}
+
 // Returns none if the move is legal.
 pub fn Cloud.refusal(self, move: Move) -> Refusal? {
   claim (result is none) == @allows(move)
+  claim if result is some(reason) { @bears_out(move, reason) }
 
   match move {
     :step(stone) => {
