@@ -121,10 +121,6 @@ fn Puzzle.can_open_with_freeze(self) -> Bool {
   }
 
   for one in 0..@start.heights.size {
-    invariant every high in 0..one {
-      every low in 0..high { is_dead_end(@start, :freeze(high, low)) }
-    }
-
     for other in 0..one {
       invariant every low in 0..other { is_dead_end(@start, :freeze(one, low)) }
 

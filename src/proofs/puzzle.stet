@@ -16,9 +16,7 @@ proof fn opening_loses(start: Cloud, route: List<Move>) {
 
   first_move_then_rest(start, route)
   if route[0] is :freeze(one, other) and start.after(route[0]) is some(next) {
-    prove start.after(:freeze(max(one, other), min(one, other))) == next
     prove is_dead_end(start, :freeze(max(one, other), min(one, other)))
-    prove not next.is_won_by(route[1..])
   }
 }
 
