@@ -19,6 +19,8 @@ SPEC.md leaves these open. Each has the answer that the program gives today.
 5. The solver's route wins if I play it myself, and I can't win in fewer moves.
 6. The page shows the game that I played, and gives the solver's route away only when I ask.
 7. A seed always gives the same puzzle.
+8. When the margin says that I can still win, I can. When it names the move that lost my game, I
+   could have won before that move, and not after it.
 
 ## Other rules
 - A storm has three or four stones, at different heights from 3 to 60, and an updraft of 0 to 20.
@@ -26,6 +28,8 @@ SPEC.md leaves these open. Each has the answer that the program gives today.
   move never wins.
 - Graphs have a log scale, and go on in a new strip after every 30 moves. The solver's is below the
   player's. With no moves, the player's is blank, or left out if the solver's is shown.
+- A turn has at most one ring. A climb that's refused in a stall gets just the stall's, and a turn
+  that two strips share is circled in the first.
 - Only with `--solve` does the margin say whether the player's game can still be won, which move lost
   it, or how much longer it was than the shortest.
 - The handwriting is drawn with strokes, so a page needs no fonts. Each line's words are in its

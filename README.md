@@ -27,20 +27,45 @@ It exits with 1 if a move was refused (the page then shows the game up to that m
 
 ## What's proved
 - A move is accepted exactly when the rules allow it, and does what they say. A landed stone stays
-  down, and there's only one freeze. (src/rules.stet)
+  down, and there's only one freeze. The reason for a refusal is true. (src/rules.stet)
 - The heights plus the updraft make the same total after every move, and the updraft is never
   negative. (src/rules.stet, src/game.stet)
 - The solver's route wins when it's played by those same rules, and no route wins in fewer moves.
-  (src/solver.stet)
-- Every puzzle that's dealt can be won, and every way to win it uses the freeze. (src/puzzle.stet)
+  The route that the page is given is such a win, of the storm that you played. (src/solver.stet,
+  src/page.stet)
+- Every puzzle that's dealt can be won, every way to win it uses the freeze, and none begins with
+  it. It has three or four stones at different heights from 3 to 60, and an updraft of at most 20.
+  The solver's route has 12 to 30 moves, and a climb. (src/puzzle.stet)
 - The record of a game has your moves in order, and stops early only at an illegal one. It counts as
-  won only when no stone is aloft, and as lost only when no move is left. (src/game.stet)
+  won when no stone is aloft, as stalled when only the freeze is left, and as lost when no move is.
+  (src/game.stet)
+- The verdict behind the red remark is right. If it says that you can still win, some route wins
+  from where you stand. If it blames a move, you could have won just before that move, and at no
+  turn since. If you won, it counts your extra moves exactly. (src/verdict.stet)
+- Without `--solve`, the solver runs only to deal the puzzle, and nothing asks the puzzle for its
+  solution, so no remark in any ink, and no line in the terminal, can draw on either. This relies on
+  `Puzzle.solved` being the only way that src/puzzle.stet gives out its private solution, and it
+  wouldn't notice a hint that was worked out without the solver. (src/main.stet)
+
+The proofs stop at those values, before they're put into words or drawn. They're about calls that
+return, so they don't say that the program finishes, or that it never panics.
 
 ## What's only tested
-- That dealing and solving finish, and that a seed keeps its puzzle. Of 3,000 seeds, half took under
-  5 ms, and the slowest took about a second.
-- Reading and writing moves, and everything on the page: that it shows the puzzle that was dealt and
-  the game that was recorded, circles the stalls, and shows the solver's route only if you ask.
+- That dealing and solving finish. Of 3,000 seeds, half took under 5 ms, and the slowest took about
+  a second.
+- That a seed keeps its puzzle. test/deals.txt pins 35 of them.
+- Reading and writing moves, and that the moves you typed are the ones that are played.
+- All of the wording and the drawing.
 
-test/referee.py reads puzzles and routes off the built program's pages, and checks them against a
-second version of the game.
+test/referee.py has a second version of the game, with its own solver. It reads the built program's
+pages as a player would, by test/notebook.py, and checks:
+- each stone's letter and height in the picture of the cloud, and the updraft
+- every line, dot, name and height in every strip of a graph, and the rows of moves and updraft
+- that each ring is at the right turn and around the right stones
+- the report, and the remarks on the storm, on your game and on whether it could be won
+- that without `--solve` there's no red, and no word depends on whether you can still win
+
+It fails unless its games met the rare cases, such as a stall where two strips meet.
+
+No test judges how a page looks: whether a letter's strokes resemble that letter, or whether a label
+is crossed by a line, a ring or the scale.
