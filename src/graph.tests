@@ -82,3 +82,48 @@ test "a height label is moved aside if it would rub out the one before" {
   expect (first_y - second_y).abs() < 10
   expect second_x - second_reach >= first_x + first_reach - 2
 }
+
+// A line of writing, and the edges of its capitals and digits.
+data Written { text: Text, left: F64, top: F64, right: F64, bottom: F64 }
+
+fn writing(svg: Str) -> List<Written> {
+  svg.lines().filter_map(line => {
+    (text, rest) = (try line.cut_text("aria-label='").1).cut('\'')
+    place = (try rest).cut('>').0.split_in(ascii_set("( )")).filter_map(word => word.to_float())
+    [left, bottom, scale, _] = place else panic("writing has a place, a scale and a slant")
+    right = left + scale * (pen.width(text, 20) - 3.0)
+    Written { text, left, top: bottom - 15.0 * scale, right, bottom }
+  })
+}
+
+// Names each pair of lines that are written one over the other.
+fn overwritten(svg: Str) -> List<Text> {
+  lines = writing(svg)
+  var pairs = List<Text>()
+  for index, one in lines {
+    for other in lines[..index] {
+      is_level = one.top < other.bottom and other.top < one.bottom
+      if is_level and one.left < other.right and other.left < one.right {
+        pairs.push("{one.text} over {other.text}")
+      }
+    }
+  }
+
+  pairs
+}
+
+test "a caption isn't written over the caption before it" {
+  expect overwritten(plotted(Cloud([50, 17, 43], 4), "A A+C B")) == []
+}
+
+test "a caption isn't written over a height" {
+  expect overwritten(plotted(Cloud([45, 40, 18], 4), "B A")) == []
+}
+
+test "a height at a strip's last move isn't written over the scale" {
+  expect overwritten(plotted(Cloud([28, 36, 57], 18), "ABAABABABABAAABAAAAAABAABBA B+C BB")) == []
+}
+
+test "a height isn't written over the total" {
+  expect overwritten(plotted(Cloud([27, 24, 28], 17), "CBBCBCBBBBBBBCCCCCCCCCCCCACC A+C")) == []
+}
