@@ -1,4 +1,6 @@
+import random
 import ./game { play }
+import ./rules { Move }
 
 fn plotted(start: Cloud, moves: Str) -> Text {
   var top = 0
@@ -126,4 +128,34 @@ test "a height at a strip's last move isn't written over the scale" {
 
 test "a height isn't written over the total" {
   expect overwritten(plotted(Cloud([27, 24, 28], 17), "CBBCBCBBBBBBBCCCCCCCCCCCCACC A+C")) == []
+}
+
+type StartingHeight = Int where 3 <= it <= 60
+type StartingUpdraft = Int where 0 <= it <= 20
+
+// Makes up to `length` random moves, seldom the freeze, and then tries one that may be refused.
+fn random_game(start: Cloud, length: Int, seed: Int) -> Game {
+  var rng = random.new(seed), moves = List<Move>(), cloud = copy start
+  stones = start.heights.size
+  for _ in 0..(8 * length) {
+    stone: Stone = rng.below(stones)
+    move = if rng.below(20) == 0 { Move.freeze(stone, rng.below(stones)) } else { Move.step(stone) }
+    if moves.size < length and cloud.after(move) is some(next) {
+      moves.push(move)
+      cloud = next
+    }
+  }
+
+  play(start, moves + [Move.step(rng.below(stones))])
+}
+
+test "no writing is written over, in any game" (
+  heights: [StartingHeight; 4],
+  updraft: StartingUpdraft,
+  seed: Int,
+) {
+  start = Cloud(heights[..each(3, 4)].map(height => height), updraft)
+  var top = 0
+  svg = draw(random_game(start, each(3, 29, 70), seed), :pencil, edit top).into_text()
+  expect overwritten(svg) == []
 }

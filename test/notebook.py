@@ -2,6 +2,8 @@
 
 It knows nothing of the game. referee.py decides whether what it reads is right.
 """
+import functools
+import itertools
 import math
 import re
 import xml.etree.ElementTree as xml
@@ -13,13 +15,25 @@ COLUMNS = 30  # The moves in one strip of a graph.
 LETTER_WIDTH = 8  # Near enough to say where a line of writing ends.
 
 
+class Box(NamedTuple):
+    left: float
+    top: float
+    right: float
+    bottom: float
+
+    def overlaps(self, other):
+        is_level = self.top < other.bottom and other.top < self.bottom
+        return is_level and self.left < other.right and other.left < self.right
+
+
 class Writing(NamedTuple):
-    """One line of handwriting, whose middle is at (x, y)."""
+    """One line of handwriting, whose middle is at (x, y), and whose strokes are within `box`."""
 
     text: str
     ink: str
     x: float
     y: float
+    box: Box
 
 
 class Shape(NamedTuple):
@@ -52,9 +66,32 @@ def upward(line):
     return -line.y
 
 
-def middle(points):
+def box_around(points):
     xs, ys = zip(*points)
-    return (min(xs) + max(xs)) / 2, (min(ys) + max(ys)) / 2
+    return Box(min(xs), min(ys), max(xs), max(ys))
+
+
+def middle(points):
+    box = box_around(points)
+    return (box.left + box.right) / 2, (box.top + box.bottom) / 2
+
+
+def along(controls, share):
+    """The point that's some share of the way along a line or a Bezier curve."""
+    while len(controls) > 1:
+        pairs = zip(controls, controls[1:])
+        controls = [(x + (u - x) * share, y + (v - y) * share) for (x, y), (u, v) in pairs]
+    return controls[0]
+
+
+@functools.cache
+def glyph_box(strokes, skew):
+    points = []
+    for command, operands in re.findall(r"([MLQC])([^MLQC]+)", strokes):
+        found = numbers(operands)
+        controls = points[-1:] * (command != "M") + list(zip(found[::2], found[1::2]))
+        points += [along(controls, step / 8) for step in range(9)]
+    return box_around([(x + y * math.tan(math.radians(skew)), y) for x, y in points])
 
 
 def encloses(outline, x, y):
@@ -66,15 +103,27 @@ def encloses(outline, x, y):
     return winding != 0
 
 
-def read_writing(group, glyphs):
+def read_writing(group, glyphs, strokes):
     """A player sees the letters and a screen reader sees the label, so the two have to agree."""
     text = group.get("aria-label")
     assert "".join(glyphs[use.get("href")] for use in group) == text.replace(" ", ""), text
-    offsets = [numbers(use.get("transform"))[0] for use in group]
+    places = [numbers(use.get("transform")) for use in group]
+    offsets = [offset for offset, _, _ in places]
     assert offsets == sorted(set(offsets)), text
-    left, baseline, scale, _ = numbers(group.get("transform"))
+    left, baseline, scale, skew = numbers(group.get("transform"))
+    corners = []
+    for use, (offset, lift, _) in zip(group, places):
+        box = glyph_box(strokes[use.get("href")], skew)
+        for x, y in (box.left, box.top), (box.right, box.bottom):
+            corners.append((left + scale * (offset + x), baseline + scale * (lift + y)))
     x = left + scale * (offsets[-1] + LETTER_WIDTH) / 2
-    return Writing(text, group.get("class").split()[0], x, baseline - 7 * scale)
+    return Writing(text, group.get("class").split()[0], x, baseline - 7 * scale, box_around(corners))
+
+
+def read_patch(ellipse):
+    """A patch of clean paper, which hides whatever was drawn there before it."""
+    x, y, wide, tall = (float(ellipse.get(name)) for name in ("cx", "cy", "rx", "ry"))
+    return Box(x - wide, y - tall, x + wide, y + tall)
 
 
 def read_shape(element):
@@ -152,11 +201,16 @@ class Page:
         defined = root.findall(f"{SVG}defs/{SVG}path")
         assert len({path.get("d") for path in defined}) == len(defined), "two letters look alike"
         glyphs = {"#" + path.get("id"): chr(int(path.get("id")[1:])) for path in defined}
+        strokes = {"#" + path.get("id"): path.get("d") for path in defined}
 
         self.writing, self.shapes = [], []
         for element in root.iter():
             if "hand" in element.get("class", "").split():
-                self.writing.append(read_writing(element, glyphs))
+                self.writing.append(read_writing(element, glyphs, strokes))
+            elif element.tag == SVG + "ellipse":
+                patch = read_patch(element)
+                hidden = [line for line in self.writing if line.box.overlaps(patch)]
+                assert not hidden, ("writing is rubbed out", hidden)
             elif element.get("class"):
                 self.shapes.append(read_shape(element))
 
@@ -164,6 +218,8 @@ class Page:
         places = [(line.x, line.y) for line in self.writing]
         places += [point for shape in self.shapes for point in shape.points]
         assert all(0 < x < width and 0 < y < height for x, y in places), "a mark is off the sheet"
+        for one, other in itertools.combinations(self.writing, 2):
+            assert not one.box.overlaps(other.box), ("writing is written over", one, other)
 
     def written(self, pattern):
         """Matches the one line that fits the pattern."""

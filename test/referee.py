@@ -23,12 +23,21 @@ DEALS = Path(__file__).with_name("deals.txt").read_text().splitlines()
 # Each run deals its storm again, so the ones that are played many times are quick to deal.
 MUCH_PLAYED = {2, 4, 5, 7, 9, 10, 11, 12, 13, 17, 20, 21, 23, 25, 26, 27, 28}
 
-# Games that chance seldom finds: two labels that want the same place, a stall in a third strip,
-# a stall at move 30 that the freeze rescues, and a stall with four stones aloft.
+# Games that chance seldom finds. The last move may be one that's refused.
 RARE_GAMES = {
+    # Two labels want the same place.
     22: "ACADDDDB A+C",
+    # A height wants a place that's just below the total, on the scale, or on the total.
+    42: "CBCCCBCBBCCCC A+C BBBBBBBBBBBBA",
+    230: "ABAABABABABAAABAAAAAABAABBA B+C BB",
+    393: "CBBCBCBBBBBBBCCCCCCCCCCCCACC A+C",
+    # Two captions want the same place.
+    64: "A A+C B",
+    # It stalls in a third strip.
     236: "ABBBCCCACAABAACCCCCCCAABBCACCCCCCAAACC A+C AABBAAAAAAAAAAAAAAAAAA",
+    # It stalls at move 30, and the freeze rescues it.
     258: "DBDAAABADBDBBBBAACCBBACBCBCBDD C+D CCCCCC",
+    # It stalls with four stones aloft.
     343: "DADD A+D",
 }
 
@@ -230,9 +239,6 @@ def check_lines(strip, states, moves, is_last):
     written = [label for label in strip.labels if label.text.isdigit()]
     assert [label.text for label in written] == [text for text, _ in labels]
     assert all(math.dist((at.x, at.y), end) < 20 for at, (_, end) in zip(written, labels)), written
-    for one, other in zip(written, written[1:]):
-        is_beside = other.x - one.x >= 3 * len(one.text + other.text)
-        assert is_beside or abs(one.y - other.y) >= 10, ("two labels overlap", one, other)
 
 
 def check_rings(strip, rings):
@@ -412,7 +418,9 @@ def check_storm(seed):
         if seed in MUCH_PLAYED:
             games += varied_games(start, rng)
         if seed in RARE_GAMES:
-            games.append(Game(start, parse(RARE_GAMES[seed])))
+            *moves, last = parse(RARE_GAMES[seed])
+            is_legal = last in legal_moves(states_of(start, moves)[-1])
+            games.append(Game(start, [*moves, last]) if is_legal else Game(start, moves, last))
         for game in games:
             typed = game.typed
             check_game(seed, game, inked)
