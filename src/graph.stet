@@ -5,7 +5,8 @@ import math { tau }
 import ./game { Game }
 import ./notation
 import ./paper
-import ./pen { Ink, Point }
+import ./pen { Area, Ink, Point }
+import ./room { Room }
 import ./rules { Cloud, Stone }
 
 const turns_across = 30
@@ -13,6 +14,8 @@ const turn_width = 2 * paper.square
 const doubling_height = 3 * paper.square
 const axis = paper.left + 3 * paper.square
 const far_edge = axis + turns_across * turn_width
+const scale_edge = far_edge + 4
+const headroom = 2 * paper.square
 
 // One row of a graph, from the turn `first`. A game that's too long for one goes on in the next.
 data Strip { first: Size, ground: Int, ink: Ink }
@@ -33,17 +36,18 @@ fn rise(height: Int) -> Int {
 pub fn draw(game: Game, ink: Ink, edit top: Int) -> Html {
   var marks = List<Html>()
   for first in 0..max(game.moves.size, 1) by turns_across {
-    ground = (top + 24 + rise(game.start().total)).round_up(paper.square)
+    ground = (top + headroom + rise(game.start().total)).round_up(paper.square)
     strip = Strip { first, ground, ink }
     last = min(first + turns_across, game.moves.size)
-    marks.push(axes(strip, game.start().total))
+    var room = Room(plot_area(strip, game.start().total))
+    marks.push(axes(strip, game.start().total, edit room))
     marks.push(stone_names(strip, game.clouds[first]))
 
     // A label hides the dotted lines that run behind it, and never a stone's zigzag.
     for turn in first..last { marks.push(waits(strip, game, turn)) }
-    marks.push(height_labels(strip, game, last))
+    marks.push(height_labels(strip, game, last, edit room))
     for turn in first..last { marks.push(zigzag(strip, game, turn)) }
-    marks.push(stalls(strip, game, last))
+    marks.push(stalls(strip, game, last, edit room))
     marks.push(ledger(strip, game, last))
     top = ground + 6 * paper.square
   }
@@ -51,19 +55,33 @@ pub fn draw(game: Game, ink: Ink, edit top: Int) -> Html {
   "{marks}"
 }
 
-fn axes(strip: Strip, total: Int) -> Html {
+// Labels keep to this, so they're clear of the names, the scale and the rows below the ground.
+fn plot_area(strip: Strip, total: Int) -> Area {
+  Area {
+    left: axis,
+    top: strip.ground - rise(total) - headroom,
+    right: scale_edge,
+    bottom: strip.ground,
+  }
+}
+
+fn axes(strip: Strip, total: Int, edit room: Room) -> Html {
   origin = strip.point(strip.first, 1)
   ceiling = strip.point(strip.first, total)
+  title = "the total, {total}"
+  title_x = far_edge - pen.pixels(pen.width(title, 12) / 2.0)
+  title_area = pen.area(title, Point { x: title_x, y: ceiling.y - 6 }, 12)
+  room.reserve(title_area)
   var marks: List<Html> = [
     pen.line(origin, Point { ..ceiling, y: ceiling.y - 10 }, :ink, :light),
     pen.line(origin, Point { ..origin, x: far_edge }, :ink, :light),
     pen.line(ceiling, Point { ..ceiling, x: far_edge }, :ink, :dashed),
-    pen.write("the total, {total}", Point { x: far_edge, y: ceiling.y - 6 }, 12, :ink, :right),
+    pen.write_in(title, title_area, 12, :ink),
   ]
 
   var height = 1
   while height < total {
-    tick = Point { x: far_edge + 4, y: strip.ground - rise(height) }
+    tick = Point { x: scale_edge, y: strip.ground - rise(height) }
     marks.push(pen.line(tick, Point { ..tick, x: tick.x + 4 }, :ink, :light))
     marks.push(pen.write("{height}", Point { x: tick.x + 8, y: tick.y + 4 }, 10, :ink))
     height *= 2
@@ -119,23 +137,25 @@ fn zigzag(strip: Strip, game: Game, turn: Size) -> Html {
   "{marks}"
 }
 
-// The height that each move reached. A label that would overlap the one before is moved right.
-fn height_labels(strip: Strip, game: Game, last: Size) -> Html {
-  var marks = List<Html>(), previous_end: Point? = none
+// The height that each move reached, on a patch of clean paper.
+fn height_labels(strip: Strip, game: Game, last: Size, edit room: Room) -> Html {
+  var marks = List<Html>()
   for turn in strip.first..last {
     height = game.clouds[turn + 1].heights[moved_stone(game, turn)]
     if height == 1 { continue }
     number = "{height}"
-    half_width = pen.pixels(pen.width(number, 11) / 2.0)
-    reach = half_width + 2
-    var at = label_place(strip.point(turn + 1, height), height, game.moves[turn] is :freeze(_, _))
-    if previous_end is some(end) and (end.y - at.y).abs() < 10 { at.x = max(at.x, end.x + reach) }
-    previous_end = Point { ..at, x: at.x + half_width }
-    marks.push("<ellipse cx='{at.x}' cy='{at.y - 4}' rx='{reach}' ry='6' fill='{paper.color}'/>\n")
-    marks.push(pen.write(number, at, 11, strip.ink, :middle))
+    reached = strip.point(turn + 1, height)
+    wanted = pen.area(number, label_place(reached, height, game.moves[turn] is :freeze(_, _)), 11)
+    place = room.place(wanted)
+    marks.push("{patch(place)}{pen.write_in(number, place, 11, strip.ink)}")
   }
 
   "{marks}"
+}
+
+fn patch(area: Area) -> Html {
+  Point { x, y } = area.center()
+  "<ellipse cx='{x}' cy='{y}' rx='{area.right - x}' ry='{area.bottom - y}' fill='{paper.color}'/>\n"
 }
 
 // The stone that a move leaves at a new height.
@@ -171,16 +191,18 @@ fn splash(at: Point, ink: Ink) -> Html {
 }
 
 // Circles the stones wherever the whole cloud stalled, or else the one whose climb was refused.
-fn stalls(strip: Strip, game: Game, last: Size) -> Html {
+fn stalls(strip: Strip, game: Game, last: Size, edit room: Room) -> Html {
   var marks = List<Html>()
   for turn in strip.first..=last {
     if turn == strip.first and turn > 0 { continue }  // The strip before has circled this turn.
     cloud = game.clouds[turn]
     if cloud.is_stalled() {
-      marks.push(ring(strip, turn, cloud.heights.filter(height => height > 1), "stalled"))
+      marks.push(
+        ring(strip, turn, cloud.heights.filter(height => height > 1), "stalled", edit room)
+      )
     } else if turn == game.moves.size and game.refused?.reason is some(:weak_updraft(stone)) {
       height = cloud.heights[stone]
-      marks.push(ring(strip, turn, [height], "needs {rules.climb_cost(height)}"))
+      marks.push(ring(strip, turn, [height], "needs {rules.climb_cost(height)}", edit room))
     }
   }
 
@@ -188,7 +210,7 @@ fn stalls(strip: Strip, game: Game, last: Size) -> Html {
 }
 
 // A loop around some heights at one turn, which overshoots its start as a hand's does.
-fn ring(strip: Strip, turn: Size, heights: [Size], caption: Str) -> Html {
+fn ring(strip: Strip, turn: Size, heights: [Size], caption: Str, edit room: Room) -> Html {
   high = strip.point(turn, heights.max() else panic("a ring is around some stones"))
   low = strip.point(turn, heights.min() else panic("a ring is around some stones"))
   center = Point { ..high, y: (high.y + low.y) / 2 + 3 }
@@ -203,8 +225,9 @@ fn ring(strip: Strip, turn: Size, heights: [Size], caption: Str) -> Html {
     path.add("{if index == 0 { "M" } else { "L" }}{x.to_fixed(1)} {y.to_fixed(1)}")
   }
 
-  at = Point { x: min(center.x + 14, far_edge - 64), y: low.y + 40 }
-  "<path class='{strip.ink} stall' d='{path}'/>\n{pen.write(caption, at, 15, strip.ink)}"
+  wanted = pen.area(caption, Point { x: center.x + 38, y: low.y + 40 }, 15)
+  place = room.place(wanted)
+  "<path class='{strip.ink} stall' d='{path}'/>\n{pen.write_in(caption, place, 15, strip.ink)}"
 }
 
 // Two rows below the ground: the move that reached each turn, and what the updraft then had.

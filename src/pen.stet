@@ -15,6 +15,23 @@ pub fn offset(from: Point, x: F64, y: F64) -> Point {
 
 pub fn pixels(length: F64) -> Int { length.round().to_int() else panic("a length is finite") }
 
+pub data Area { left: Int, top: Int, right: Int, bottom: Int }
+
+pub fn Area.center(self) -> Point { Point { x: (@left + @right) / 2, y: (@top + @bottom) / 2 } }
+
+pub fn Area.centered_on(self, at: Point) -> Area {
+  (across, down) = (at.x - @center().x, at.y - @center().y)
+  Area { left: @left + across, top: @top + down, right: @right + across, bottom: @bottom + down }
+}
+
+pub fn Area.overlaps(self, other: Area) -> Bool {
+  @left < other.right and other.left < @right and @top < other.bottom and other.top < @bottom
+}
+
+pub fn Area.holds(self, other: Area) -> Bool {
+  @left <= other.left and other.right <= @right and @top <= other.top and other.bottom <= @bottom
+}
+
 pub type Anchor = left | middle | right
 
 // Glyphs are drawn for text of size 20, on a baseline of 0, with capitals 15 high.
@@ -74,6 +91,19 @@ pub fn write(text: Str, at: Point, size: Int, ink: Ink, anchor: Anchor = :left) 
 
   place = "translate({left.to_fixed(1)} {at.y})scale({F64(size) / glyph_size})skewX(-7)"
   "<g class='{ink} hand' role='img' aria-label='{text}' transform='{place}'>{letters}</g>\n"
+}
+
+// The paper that a line needs, with a small margin, if the middle of its baseline is at `at`. It
+// allows for a comma, but not for the tail of a letter such as g.
+pub fn area(text: Str, at: Point, size: Int) -> Area {
+  reach = pixels(width(text, size) / 2.0) + 2
+  top = at.y - size * 3 / 4 - 2
+  Area { left: at.x - reach, top, right: at.x + reach, bottom: at.y + size / 4 }
+}
+
+// Writes a line in the area that `area` gave for it, wherever that has been moved to.
+pub fn write_in(text: Str, place: Area, size: Int, ink: Ink) -> Html {
+  write(text, Point { x: place.center().x, y: place.bottom - size / 4 }, size, ink, :middle)
 }
 
 // Breaks text between words, into lines that fit a width.

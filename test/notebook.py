@@ -25,6 +25,10 @@ class Box(NamedTuple):
         is_level = self.top < other.bottom and other.top < self.bottom
         return is_level and self.left < other.right and other.left < self.right
 
+    def distance(self, x, y):
+        across, down = max(self.left - x, 0, x - self.right), max(self.top - y, 0, y - self.bottom)
+        return math.hypot(across, down)
+
 
 class Writing(NamedTuple):
     """One line of handwriting, whose middle is at (x, y), and whose strokes are within `box`."""
@@ -117,7 +121,8 @@ def read_writing(group, glyphs, strokes):
         for x, y in (box.left, box.top), (box.right, box.bottom):
             corners.append((left + scale * (offset + x), baseline + scale * (lift + y)))
     x = left + scale * (offsets[-1] + LETTER_WIDTH) / 2
-    return Writing(text, group.get("class").split()[0], x, baseline - 7 * scale, box_around(corners))
+    ink = group.get("class").split()[0]
+    return Writing(text, ink, x, baseline - 7 * scale, box_around(corners))
 
 
 def read_patch(ellipse):

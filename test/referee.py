@@ -242,17 +242,19 @@ def check_lines(strip, states, moves, is_last):
 
 
 def check_rings(strip, rings):
-    """Each ring is centered on its column, and is drawn closely around its stones."""
+    """Each ring is centered on its column, closely around its stones, with its caption by it."""
     drawn = sorted(strip.marks("stall"), key=middle)
     captions = [label for label in strip.labels if not label.text.isdigit()]
-    assert len(drawn) == len(captions) == len(rings), rings
-    for outline, caption, (column, (text, heights)) in zip(drawn, captions, sorted(rings.items())):
+    assert len(drawn) == len(rings), rings
+    assert sorted(label.text for label in captions) == sorted(text for text, _ in rings.values())
+    for outline, (column, (text, heights)) in zip(drawn, sorted(rings.items())):
         x, ys = strip.x(column), [strip.y(height) for height in heights]
         top, bottom = min(y for _, y in outline), max(y for _, y in outline)
         assert abs(middle(outline)[0] - x) < 3, rings
         assert all(encloses(outline, x, y) for y in ys), rings
         assert min(ys) - top < 36 and bottom - max(ys) < 36, rings
-        assert caption.text == text and abs(caption.x - x) < 48 and 0 < caption.y - bottom < 24
+        boxes = [label.box for label in captions if label.text == text]
+        assert min(box.distance(*point) for box in boxes for point in outline) < 24, rings
 
 
 def check_graph(strips, game):
