@@ -130,6 +130,46 @@ test "a height isn't written over the total" {
   expect overwritten(plotted(Cloud([27, 24, 28], 17), "CBBCBCBBBBBBBCCCCCCCCCCCCACC A+C")) == []
 }
 
+// Points along the marks of one kind, such as "firm". A line's slight bow is left out.
+fn inked_points(svg: Str, kind: Str) -> List<(F64, F64)> {
+  var points = List<(F64, F64)>()
+  for line in svg.lines() {
+    some(shape) = line.cut_text("class='pencil {kind}'").1 else continue
+    match shape.split_in(ascii_set("'MLQ ")).filter_map(word => word.to_float())[..] {
+      [x, y, _radius] => points.push((x, y))
+      [x, y, _, _, end_x, end_y] => for step in 0..=50 {
+        share = F64(step) / 50.0
+        points.push((x + (end_x - x) * share, y + (end_y - y) * share))
+      }
+      outline => for pair in outline.chunks(2) { points.push((pair[0], pair[1])) }
+    }
+  }
+
+  points
+}
+
+// The writing that marks of one kind run through.
+fn crossed(svg: Str, kind: Str) -> List<Text> {
+  points = inked_points(svg, kind)
+  writing(svg)
+    .filter(
+      line => points.any(((x, y)) => line.left < x < line.right and line.top < y < line.bottom)
+    )
+    .map(line => line.text)
+}
+
+test "a height isn't struck through by a zigzag" {
+  expect crossed(plotted(Cloud([27, 24, 28], 17), "CBBCB"), "firm") == []
+}
+
+test "a height isn't written on another stone's dot" {
+  expect crossed(plotted(Cloud([10, 26], 0), "B"), "firm") == []
+}
+
+test "a stone's name isn't struck through by a ring" {
+  expect crossed(plotted(Cloud([8, 17, 28], 1), "B"), "stall") == []
+}
+
 type StartingHeight = Int where 3 <= it <= 60
 type StartingUpdraft = Int where 0 <= it <= 20
 
