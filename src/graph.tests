@@ -189,7 +189,7 @@ fn random_game(start: Cloud, length: Int, seed: Int) -> Game {
   play(start, moves + [Move.step(rng.below(stones))])
 }
 
-test "no writing is written over, in any game" (
+test "no writing is written over or struck through by a zigzag, in any game" (
   heights: [StartingHeight; 4],
   updraft: StartingUpdraft,
   seed: Int,
@@ -198,4 +198,5 @@ test "no writing is written over, in any game" (
   var top = 0
   svg = draw(random_game(start, each(3, 29, 70), seed), :pencil, edit top).into_text()
   expect overwritten(svg) == []
+  expect crossed(svg, "firm") == []
 }

@@ -14,6 +14,9 @@ MARGIN = 192  # Remarks are to the left of this.
 COLUMNS = 30  # The moves in one strip of a graph.
 LETTER_WIDTH = 8  # Near enough to say where a line of writing ends.
 
+# How far a dot, a snowflake and a splash reach from their one point: left, up, right and down.
+SMALL_MARKS = {"firm": (-2, -2, 2, 2), "freeze": (-8, -9, 8, 9), "landing": (0, -6, 5, 5)}
+
 
 class Box(NamedTuple):
     left: float
@@ -24,6 +27,10 @@ class Box(NamedTuple):
     def overlaps(self, other):
         is_level = self.top < other.bottom and other.top < self.bottom
         return is_level and self.left < other.right and other.left < self.right
+
+    def holds(self, other):
+        is_level = self.top <= other.top and other.bottom <= self.bottom
+        return is_level and self.left <= other.left and other.right <= self.right
 
     def distance(self, x, y):
         across, down = max(self.left - x, 0, x - self.right), max(self.top - y, 0, y - self.bottom)
@@ -125,6 +132,27 @@ def read_writing(group, glyphs, strokes):
     return Writing(text, ink, x, baseline - 7 * scale, box_around(corners))
 
 
+def touches(shape, box):
+    """Whether any of a shape's ink is in the box."""
+    kind = shape.style.split()[1]
+    if len(shape.points) == 1:
+        [(x, y)] = shape.points
+        left, top, right, bottom = SMALL_MARKS[kind]
+        return box.overlaps(Box(x + left, y + top, x + right, y + bottom))
+    for ends in zip(shape.points, shape.points[1:]):
+        if box.overlaps(widened(box_around(ends))):
+            steps = math.ceil(math.dist(*ends))
+            points = (along(ends, step / steps) for step in range(steps + 1))
+            if any(box.overlaps(widened(box_around([point]))) for point in points):
+                return True
+    return False
+
+
+def widened(box):
+    """Allows for the width of the pen."""
+    return Box(box.left - 1, box.top - 1, box.right + 1, box.bottom + 1)
+
+
 def read_patch(ellipse):
     """A patch of clean paper, which hides whatever was drawn there before it."""
     x, y, wide, tall = (float(ellipse.get(name)) for name in ("cx", "cy", "rx", "ry"))
@@ -179,6 +207,13 @@ class Strip:
         self.labels = [line for line in plotted if line.x > self.axis]
         assert len(plotted) + len(self.moves) + len(self.updrafts) == len(handwritten)
 
+        # A label's patch may hide part of a ring, but never a zigzag or a dot.
+        for label, shape in itertools.product(plotted, self.shapes):
+            ink, kind = shape.style.split()
+            if ink == self.ink and kind != "dotted" and touches(shape, label.box):
+                is_hidden = kind == "stall" and shape in page.below_patch(label)
+                assert is_hidden, ("a label is crossed", label, shape)
+
     def holds(self, x, y):
         return x > MARGIN and self.top <= y <= self.bottom
 
@@ -208,7 +243,7 @@ class Page:
         glyphs = {"#" + path.get("id"): chr(int(path.get("id")[1:])) for path in defined}
         strokes = {"#" + path.get("id"): path.get("d") for path in defined}
 
-        self.writing, self.shapes = [], []
+        self.writing, self.shapes, self.patches = [], [], []
         for element in root.iter():
             if "hand" in element.get("class", "").split():
                 self.writing.append(read_writing(element, glyphs, strokes))
@@ -216,6 +251,7 @@ class Page:
                 patch = read_patch(element)
                 hidden = [line for line in self.writing if line.box.overlaps(patch)]
                 assert not hidden, ("writing is rubbed out", hidden)
+                self.patches.append((patch, len(self.shapes)))
             elif element.get("class"):
                 self.shapes.append(read_shape(element))
 
@@ -237,6 +273,11 @@ class Page:
 
     def margin(self, ink):
         return " ".join(line.text for line in self.writing if line.x < MARGIN and line.ink == ink)
+
+    def below_patch(self, line):
+        """The shapes that were drawn before the patch that a line is written on, if it has one."""
+        counts = [count for patch, count in self.patches if patch.holds(line.box)]
+        return self.shapes[: max(counts, default=0)]
 
     def outlines(self, style):
         return [shape.points for shape in self.shapes if shape.style == style]
