@@ -39,15 +39,20 @@ pub fn draw(game: Game, ink: Ink, edit top: Int) -> Html {
     ground = (top + headroom + rise(game.start().total)).round_up(paper.square)
     strip = Strip { first, ground, ink }
     last = min(first + turns_across, game.moves.size)
+    rings = stalls(strip, game, last)
     var room = Room(plot_area(strip, game.start().total))
     marks.push(axes(strip, game.start().total, edit room))
-    marks.push(stone_names(strip, game.clouds[first]))
+    marks.push(stone_names(strip, game.clouds[first], rings, edit room))
 
-    // A label hides the dotted lines that run behind it, and never a stone's zigzag.
-    for turn in first..last { marks.push(waits(strip, game, turn)) }
-    marks.push(height_labels(strip, game, last, edit room))
-    for turn in first..last { marks.push(zigzag(strip, game, turn)) }
-    marks.push(stalls(strip, game, last, edit room))
+    for turn in first..last { marks.push(waits(strip, game, turn, edit room)) }
+    for turn in first..last { marks.push(zigzag(strip, game, turn, edit room)) }
+
+    // A height label keeps clear of the zigzags. To stay by its stone, it hides a little of any
+    // dotted line or ring, so the rings are drawn below it but claim their room after it.
+    labels = height_labels(strip, game, last, edit room)
+    for ring in rings { marks.push(outline(strip, ring, edit room)) }
+    marks.push(labels)
+    for ring in rings { marks.push(caption(strip, ring, edit room)) }
     marks.push(ledger(strip, game, last))
     top = ground + 6 * paper.square
   }
@@ -90,17 +95,18 @@ fn axes(strip: Strip, total: Int, edit room: Room) -> Html {
   "{marks}"
 }
 
-// Names the stones where their lines begin. Names that would overlap are moved apart.
-fn stone_names(strip: Strip, cloud: Cloud) -> Html {
+// Names the stones where their lines begin. Names keep clear of each other, and of a ring there.
+fn stone_names(strip: Strip, cloud: Cloud, rings: [Ring], edit room: Room) -> Html {
   var stones = List.filled_by(cloud.heights.size, stone => stone)
   stones.retain(stone => cloud.is_aloft(stone))
+  gap = if rings.any(ring => ring.low.x == axis) { 22 } else { 8 }
   var marks = List<Html>(), lowest_free = strip.ground
   for stone in stones.sorted_by(stone => cloud.heights[stone]) {
     start = strip.point(strip.first, cloud.heights[stone])
     y = min(start.y + 5, lowest_free)
     name = "{notation.letter(stone)} {cloud.heights[stone]}"
-    marks.push(pen.write(name, Point { x: axis - 8, y }, 13, strip.ink, :right))
-    marks.push(dot(start, strip.ink))
+    marks.push(pen.write(name, Point { x: axis - gap, y }, 13, strip.ink, :right))
+    marks.push(dot(start, strip.ink, edit room))
     lowest_free = y - 14
   }
 
@@ -108,32 +114,36 @@ fn stone_names(strip: Strip, cloud: Cloud) -> Html {
 }
 
 // A dotted line for each stone that hung still during a move, with a dot where the game ends.
-fn waits(strip: Strip, game: Game, turn: Size) -> Html {
+fn waits(strip: Strip, game: Game, turn: Size, edit room: Room) -> Html {
   var marks = List<Html>()
   for stone, height in game.clouds[turn].heights {
     if height <= 1 or game.clouds[turn + 1].heights[stone] != height { continue }
     to = strip.point(turn + 1, height)
     marks.push(pen.line(strip.point(turn, height), to, strip.ink, :dotted))
-    if turn + 1 == game.moves.size { marks.push(dot(to, strip.ink)) }
+    if turn + 1 == game.moves.size { marks.push(dot(to, strip.ink, edit room)) }
   }
 
   "{marks}"
 }
 
 // The line of the stone that moved, or the two lines that meet in a freeze.
-fn zigzag(strip: Strip, game: Game, turn: Size) -> Html {
+fn zigzag(strip: Strip, game: Game, turn: Size, edit room: Room) -> Html {
   after = game.clouds[turn + 1]
   reached = after.heights[moved_stone(game, turn)]
   to = strip.point(turn + 1, reached)
   var marks = List<Html>()
   for stone, height in game.clouds[turn].heights {
     if after.heights[stone] == height { continue }
-    marks.push(pen.line(strip.point(turn, height), to, strip.ink))
+    from = strip.point(turn, height)
+    room.reserve_line(from, to)
+    marks.push(pen.line(from, to, strip.ink))
   }
 
   is_freeze = game.moves[turn] is :freeze(_, _)
-  marks.push(if is_freeze { snowflake(to, strip.ink) } else { dot(to, strip.ink) })
-  if reached == 1 { marks.push(splash(to, strip.ink)) }
+  marks.push(
+    if is_freeze { snowflake(to, strip.ink, edit room) } else { dot(to, strip.ink, edit room) }
+  )
+  if reached == 1 { marks.push(splash(to, strip.ink, edit room)) }
   "{marks}"
 }
 
@@ -146,7 +156,7 @@ fn height_labels(strip: Strip, game: Game, last: Size, edit room: Room) -> Html 
     number = "{height}"
     reached = strip.point(turn + 1, height)
     wanted = pen.area(number, label_place(reached, height, game.moves[turn] is :freeze(_, _)), 11)
-    place = room.place(wanted)
+    place = room.place(wanted, near: reached)
     marks.push("{patch(place)}{pen.write_in(number, place, 11, strip.ink)}")
   }
 
@@ -172,11 +182,13 @@ fn label_place(at: Point, height: Int, is_freeze: Bool) -> Point {
   if height % 2 == 0 { Point { x: at.x + 11, y: at.y - 3 } } else { Point { ..at, y: at.y + 14 } }
 }
 
-fn dot(at: Point, ink: Ink) -> Html {
+fn dot(at: Point, ink: Ink, edit room: Room) -> Html {
+  room.reserve_around(at, 2)
   "<circle class='{ink} firm' cx='{at.x}' cy='{at.y}' r='1.4'/>\n"
 }
 
-fn snowflake(at: Point, ink: Ink) -> Html {
+fn snowflake(at: Point, ink: Ink, edit room: Room) -> Html {
+  room.reserve_around(at, 9)
   """
     <g class='{ink} freeze' transform='translate({at.x} {at.y})'>
     <circle r='7' fill='#dcecf8' stroke='none'/>
@@ -186,48 +198,62 @@ fn snowflake(at: Point, ink: Ink) -> Html {
     """
 }
 
-fn splash(at: Point, ink: Ink) -> Html {
+fn splash(at: Point, ink: Ink, edit room: Room) -> Html {
+  room.reserve(Area { left: at.x, top: at.y - 12, right: at.x + 12, bottom: at.y })
   "<path class='{ink} landing' d='M{at.x + 2} {at.y - 6}l1 -6m2 8l5 -5m-3 8l5 -1'/>\n"
 }
 
-// Circles the stones wherever the whole cloud stalled, or else the one whose climb was refused.
-fn stalls(strip: Strip, game: Game, last: Size, edit room: Room) -> Html {
-  var marks = List<Html>()
+// It goes around the stones from `high` to `low`, which are at the same turn.
+data Ring { high: Point, low: Point, caption: Text }
+
+fn Strip.ring(self, turn: Size, heights: [Size], caption: Str) -> Ring {
+  high = @point(turn, heights.max() else panic("a ring is around some stones"))
+  low = @point(turn, heights.min() else panic("a ring is around some stones"))
+  Ring { high, low, caption }
+}
+
+// Rings the stones wherever the whole cloud stalled, or else the one whose climb was refused.
+fn stalls(strip: Strip, game: Game, last: Size) -> List<Ring> {
+  var rings = List<Ring>()
   for turn in strip.first..=last {
     if turn == strip.first and turn > 0 { continue }  // The strip before has circled this turn.
     cloud = game.clouds[turn]
     if cloud.is_stalled() {
-      marks.push(
-        ring(strip, turn, cloud.heights.filter(height => height > 1), "stalled", edit room)
-      )
+      rings.push(strip.ring(turn, cloud.heights.filter(height => height > 1), "stalled"))
     } else if turn == game.moves.size and game.refused?.reason is some(:weak_updraft(stone)) {
       height = cloud.heights[stone]
-      marks.push(ring(strip, turn, [height], "needs {rules.climb_cost(height)}", edit room))
+      rings.push(strip.ring(turn, [height], "needs {rules.climb_cost(height)}"))
     }
   }
 
-  "{marks}"
+  rings
 }
 
-// A loop around some heights at one turn, which overshoots its start as a hand's does.
-fn ring(strip: Strip, turn: Size, heights: [Size], caption: Str, edit room: Room) -> Html {
-  high = strip.point(turn, heights.max() else panic("a ring is around some stones"))
-  low = strip.point(turn, heights.min() else panic("a ring is around some stones"))
-  center = Point { ..high, y: (high.y + low.y) / 2 + 3 }
-  tall = F64(low.y - high.y) / 2.0 + 20.0
+// A loop that overshoots its start, as a hand's does.
+fn outline(strip: Strip, ring: Ring, edit room: Room) -> Html {
+  center = Point { ..ring.high, y: (ring.high.y + ring.low.y) / 2 + 3 }
+  tall = F64(ring.low.y - ring.high.y) / 2.0 + 20.0
   wide = 13.0 + tall / 6.0
-  var path = ""
+  var path = "", previous: Point? = none
   for index in 0..=44 {
     angle = tau * (F64(index) / 38.0 - 0.35)
     spread = 0.94 + 0.004 * F64(index)
     x = F64(center.x) + spread * wide * angle.cos() - 2.0 * angle.sin()
     y = F64(center.y) + spread * tall * angle.sin()
     path.add("{if index == 0 { "M" } else { "L" }}{x.to_fixed(1)} {y.to_fixed(1)}")
+    corner = Point { x: pen.pixels(x), y: pen.pixels(y) }
+    if previous is some(from) { room.reserve_line(from, corner) }
+    previous = corner
   }
 
-  wanted = pen.area(caption, Point { x: center.x + 38, y: low.y + 40 }, 15)
-  place = room.place(wanted)
-  "<path class='{strip.ink} stall' d='{path}'/>\n{pen.write_in(caption, place, 15, strip.ink)}"
+  "<path class='{strip.ink} stall' d='{path}'/>\n"
+}
+
+// It goes below its ring and to the right, or as close to the ring as there's room.
+fn caption(strip: Strip, ring: Ring, edit room: Room) -> Html {
+  wanted = pen.area(ring.caption, Point { x: ring.low.x + 38, y: ring.low.y + 40 }, 15)
+  place = room.place(wanted, near: ring.low)
+  pen.write_in(ring.caption, place, 15, strip.ink)
 }
 
 // Two rows below the ground: the move that reached each turn, and what the updraft then had.

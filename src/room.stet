@@ -8,9 +8,24 @@ pub fn Room.new(bounds: Area) -> Room { Room { bounds, taken: [] } }
 
 pub fn Room.reserve(edit self, area: Area) { @taken.push(area) }
 
-// Reserves the wanted area if it's free, and else the nearest free one of its size.
-pub fn Room.place(edit self, wanted: Area) -> Area {
-  area = @nearest_free(wanted, wanted.center())
+pub fn Room.reserve_around(edit self, at: Point, radius: Int) {
+  Point { x, y } = at
+  @reserve(Area { left: x - radius, top: y - radius, right: x + radius, bottom: y + radius })
+}
+
+// A line takes up a small square at each pixel of its length.
+pub fn Room.reserve_line(edit self, from: Point, to: Point) {
+  (across, down) = (to.x - from.x, to.y - from.y)
+  steps = max(max(across.abs(), down.abs()), 1)
+  for step in 0..=steps {
+    @reserve_around(Point { x: from.x + across * step / steps, y: from.y + down * step / steps }, 1)
+  }
+}
+
+// Reserves the wanted area if it's free, and else the free one of its size that's nearest to
+// `near`.
+pub fn Room.place(edit self, wanted: Area, near: Point) -> Area {
+  area = if @is_free(wanted) { wanted } else { @nearest_free(wanted, near) }
   @reserve(area)
   area
 }
@@ -36,6 +51,7 @@ fn Room.is_free(self, area: Area) -> Bool {
 test "a label gets the place that it wants, or else the nearest that's free and within bounds" {
   var room = Room(Area { left: 0, top: 0, right: 100, bottom: 100 })
   wanted = Area { left: 40, top: 4, right: 60, bottom: 14 }
-  expect room.place(wanted) == wanted
-  expect room.place(wanted) == Area { ..wanted, top: 14, bottom: 24 }
+  near = Point { x: 50, y: 8 }
+  expect room.place(wanted, near) == wanted
+  expect room.place(wanted, near) == Area { ..wanted, top: 14, bottom: 24 }
 }

@@ -132,20 +132,23 @@ def read_writing(group, glyphs, strokes):
     return Writing(text, ink, x, baseline - 7 * scale, box_around(corners))
 
 
-def touches(shape, box):
-    """Whether any of a shape's ink is in the box."""
-    kind = shape.style.split()[1]
+def touched(shape, writing):
+    """The lines of writing that any of a shape's ink is on."""
     if len(shape.points) == 1:
         [(x, y)] = shape.points
-        left, top, right, bottom = SMALL_MARKS[kind]
-        return box.overlaps(Box(x + left, y + top, x + right, y + bottom))
+        left, top, right, bottom = SMALL_MARKS[shape.style.split()[1]]
+        mark = Box(x + left, y + top, x + right, y + bottom)
+        return [line for line in writing if line.box.overlaps(mark)]
+
+    found = []
     for ends in zip(shape.points, shape.points[1:]):
-        if box.overlaps(widened(box_around(ends))):
-            steps = math.ceil(math.dist(*ends))
-            points = (along(ends, step / steps) for step in range(steps + 1))
-            if any(box.overlaps(widened(box_around([point]))) for point in points):
-                return True
-    return False
+        reach, steps = widened(box_around(ends)), math.ceil(math.dist(*ends))
+        for line in writing:
+            if line.box.overlaps(reach):
+                points = (along(ends, step / steps) for step in range(steps + 1))
+                if any(line.box.overlaps(widened(Box(x, y, x, y))) for x, y in points):
+                    found.append(line)
+    return found
 
 
 def widened(box):
@@ -208,9 +211,11 @@ class Strip:
         assert len(plotted) + len(self.moves) + len(self.updrafts) == len(handwritten)
 
         # A label's patch may hide part of a ring, but never a zigzag or a dot.
-        for label, shape in itertools.product(plotted, self.shapes):
+        for shape in self.shapes:
             ink, kind = shape.style.split()
-            if ink == self.ink and kind != "dotted" and touches(shape, label.box):
+            if ink != self.ink or kind == "dotted":
+                continue
+            for label in touched(shape, plotted):
                 is_hidden = kind == "stall" and shape in page.below_patch(label)
                 assert is_hidden, ("a label is crossed", label, shape)
 

@@ -237,8 +237,12 @@ def check_lines(strip, states, moves, is_last):
     assert len(splashes) == len(landings)
     assert all(math.dist(splash, end) < 8 for [splash], end in zip(splashes, landings))
     written = [label for label in strip.labels if label.text.isdigit()]
-    assert [label.text for label in written] == [text for text, _ in labels]
-    assert all(math.dist((at.x, at.y), end) < 20 for at, (_, end) in zip(written, labels)), written
+    assert sorted(label.text for label in written) == sorted(text for text, _ in labels)
+    for text, end in labels:
+        alike = [label for label in written if label.text == text]
+        distance, label = min((math.dist((at.x, at.y), end), at) for at in alike)
+        assert distance < 20, label
+        written.remove(label)
 
 
 def check_rings(strip, rings):
