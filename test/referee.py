@@ -41,6 +41,29 @@ RARE_GAMES = {
     343: "DADD A+D",
 }
 
+# The blue ink that says nothing about a storm. It's spelled out so that no hint can pass as it.
+METHOD = (
+    "Method 1. Pick a stone. If it is even, it falls to half its height and gives the difference "
+    "to the updraft. 2. If it is odd, it rises to triple plus one, if the updraft can pay. "
+    "3. A stone lands at 1. Land them all. 4. Once only, freeze two stones that are aloft into "
+    "one, adding their heights. This storm needs it. 5. Write A to move stone A, and A+C to "
+    "freeze A and C. The pair keeps the earlier letter."
+)
+ASIDES = {
+    "Barometer falling. Tea likewise.",
+    "Must stop keeping specimens in my coat pocket.",
+    "Does every stone come down in the end? Ask Collatz.",
+    "Umbrella lost in the line of duty.",
+    "The greenhouse has been warned.",
+    "Cut one open: rings, like an onion. One for each climb.",
+    "Assistant ate specimen E. In a drink.",
+    "Thunder at ten past four. Dog resigned.",
+    "The sky keeps better books than the bursar.",
+    "Pea, marble, walnut, egg. Why are all our units lunch?",
+    "Kite returned without comment.",
+    "Ink froze twice. Only one freeze is allowed.",
+}
+
 
 def run(*arguments):
     """Returns the exit code, the page, and the lines that went to the terminal."""
@@ -384,13 +407,25 @@ def peak(height):
 
 def check_storm_remark(page, start):
     remark = page.margin("ink")
-    letter, highest, reason = re.match(r"Alone, (.) would soar to (\S+)\. (.*?\.)", remark).groups()
+    pattern = r"Alone, (.) would soar to (\S+)\. (.*?\.) (.*)"
+    letter, highest, reason, aside = re.fullmatch(pattern, remark).groups()
+    assert aside in ASIDES, aside
     heights, total = aloft(start), sum(start[0]) + start[1]
     assert highest == f"{max(map(peak, heights.values())):,}" == f"{peak(heights[letter]):,}"
     if peak(heights[letter]) > total:
         assert reason == f"The whole cloud holds {total}."
     else:
         assert reason == "The others will not spare enough for every climb."
+
+
+def check_blue_ink(page, strips, seed, start):
+    """Accounts for the rest of the words that are there with or without --solve."""
+    _, updraft, _ = start
+    stones = [f"{height} {letter}" for letter, height in aloft(start).items()]
+    heading = f"The Hailstone Notebook Storm no. {seed}"
+    *lines, totals = page.outside(strips, "ink")
+    assert " ".join(lines) == " ".join([heading, *stones, f"updraft {updraft}", METHOD]), lines
+    assert totals.endswith(", now and after every move."), totals
 
 
 def check_deal(seed):
@@ -410,6 +445,7 @@ def check_deal(seed):
     strips = page.strips()
     assert all(strip.ink == "red" for strip in strips)
     check_graph(strips, Game(start, route))
+    check_blue_ink(page, strips, seed, start)
     return start, route, inked_words(page, strips)
 
 
