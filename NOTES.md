@@ -8,6 +8,9 @@ SPEC.md leaves these open. Each has the answer that the program gives today.
   rescue the cloud. Every stall is circled, and so is a climb that the player asked for and the
   updraft couldn't pay.
 - **Where does the solver start?** From the puzzle as it was dealt, whatever the player has done.
+- **May a ring take in more than its stones?** Yes. The ring for an unpaid climb also encloses any
+  stone at nearly the same height (storm 9, `CA`), and one at the far edge of a strip can cross the
+  scale or "the total". A smaller ring would be more exact, but harder to spot.
 
 ## Rules that must always hold
 1. A stone moves only as the rules say: an even one halves, an odd one goes to triple plus one if the
@@ -30,6 +33,8 @@ SPEC.md leaves these open. Each has the answer that the program gives today.
   player's. With no moves, the player's is blank, or left out if the solver's is shown.
 - A turn has at most one ring. A climb that's refused in a stall gets just the stall's, and a turn
   that two strips share is circled in the first.
+- No writing is written over. A height or a caption that would touch other writing or a zigzag moves
+  to the nearest clear place. A height may hide a little of a ring, or of a dotted or dashed line.
 - Only with `--solve` does the margin say whether the player's game can still be won, which move lost
   it, or how much longer it was than the shortest.
 - The handwriting is drawn with strokes, so a page needs no fonts. Each line's words are in its

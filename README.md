@@ -18,9 +18,9 @@ adding their heights.
     tmp/main 11 AAA CCCCCC --out page.svg          # this stalls, and the stall is circled
     tmp/main 11 A B+C AA --solve --out page.svg    # freeze B to C, lose, and learn where
 
-The seed is any 64-bit integer. A letter moves that stone, and `B+C` freezes two, which go on under
-the earlier letter. Capitals, spaces and commas make no difference. Without `--out`, the page is
-printed. How the game stands goes to standard error, so you can play in the terminal too.
+The seed is any signed 64-bit integer. A letter moves that stone, and `B+C` freezes two, which go on
+under the earlier letter. Capitals, spaces and commas make no difference. Without `--out`, the page
+is printed. How the game stands goes to standard error, so you can play in the terminal too.
 
 It exits with 1 if a move was refused (the page then shows the game up to that move, and why), with
 2 if the command line can't be read, and with 3 if the page can't be written.
@@ -51,10 +51,11 @@ The proofs stop at those values, before they're put into words or drawn. They're
 return, so they don't say that the program finishes, or that it never panics.
 
 ## What's only tested
-- That dealing and solving finish. Of 3,000 seeds, half took under 5 ms, and the slowest took about
-  a second.
-- That a seed keeps its puzzle. test/deals.txt pins 35 of them.
-- Reading and writing moves, and that the moves you typed are the ones that are played.
+- That dealing and solving finish. Of 20,000 seeds, half took under 5 ms, and the slowest took a
+  second and a half.
+- That a seed keeps its puzzle. test/deals.txt pins 39 of them.
+- Reading and writing moves, and that the moves you typed are played on the storm that your seed
+  dealt.
 - All of the wording and the drawing.
 
 test/referee.py has a second version of the game, with its own solver. It reads the built program's
@@ -63,9 +64,11 @@ pages as a player would, by test/notebook.py, and checks:
 - every line, dot, name and height in every strip of a graph, and the rows of moves and updraft
 - that each ring is at the right turn and around the right stones
 - the report, and the remarks on the storm, on your game and on whether it could be won
-- that without `--solve` there's no red, and no word depends on whether you can still win
+- that without `--solve` there's no red, and no word in any ink beyond those that it expects
+- that no writing is written over or rubbed out, and that no zigzag, dot or ring runs through a
+  stone's name, a height or a caption
 
 It fails unless its games met the rare cases, such as a stall where two strips meet.
 
-No test judges how a page looks: whether a letter's strokes resemble that letter, or whether a label
-is crossed by a line, a ring or the scale.
+No test judges how a page looks: whether a letter's strokes resemble that letter, or whether it's
+plain which stone a label belongs to where they're crowded.
