@@ -1,16 +1,7 @@
 # Notes
 
 ## Open questions
-SPEC.md leaves these open. Each has the answer that the program gives today.
-- **Can a landed stone be frozen?** No. It is out of play, though its height of 1 stays in the total.
-- **Is the freeze a move?** Yes. It takes a turn, and counts as one move in the length of a route.
-- **What is a stall?** Some stone is aloft, and none can fall or rise. An unspent freeze may still
-  rescue the cloud. Every stall is circled, and so is a climb that the player asked for and the
-  updraft couldn't pay.
-- **Where does the solver start?** From the puzzle as it was dealt, whatever the player has done.
-- **May a ring take in more than its stones?** Yes. The ring for an unpaid climb also encloses any
-  stone at nearly the same height (storm 9, `CA`), and one at the far edge of a strip can cross the
-  scale or "the total". A smaller ring would be more exact, but harder to spot.
+None.
 
 ## Rules that must always hold
 1. A stone moves only as the rules say: an even one halves, an odd one goes to triple plus one if the
@@ -20,22 +11,61 @@ SPEC.md leaves these open. Each has the answer that the program gives today.
 3. Every puzzle that I'm offered can be won.
 4. No puzzle that I'm offered can be won without its freeze.
 5. The solver's route wins if I play it myself, and I can't win in fewer moves.
-6. The page shows the game that I played, and gives the solver's route away only when I ask.
+6. The page shows the game that I played. The solver's route and the margin's verdict need
+   `--solve`. A hint gives away no more than its level, on the page or in the terminal. With neither
+   `--hint` nor `--solve`, nothing is given away.
 7. A seed always gives the same puzzle.
-8. When the margin says that I can still win, I can. When it names the move that lost my game, I
-   could have won before that move, and not after it.
+8. When the margin or a hint says that I can still win, I can. When it names the move that lost my
+   game, I could have won before that move, and not after it.
+9. A hint is true. If I go to its start and keep playing its next move, I win in exactly the number
+   of moves that it gave, and nothing wins from there in fewer.
 
 ## Other rules
+### The game
+- A landed stone can't be frozen. It is out of play, though its height of 1 stays in the total.
+- The freeze is a move. It takes a turn, and counts as one in the length of a route.
+- A cloud is stalled when some stone is aloft, and none can fall or rise. An unspent freeze may still
+  rescue it.
 - A storm has three or four stones, at different heights from 3 to 60, and an updraft of 0 to 20.
 - Its shortest win takes 12 to 30 moves, and the solver's route has a climb. Freezing on the first
   move never wins.
-- Graphs have a log scale, and go on in a new strip after every 30 moves. The solver's is below the
-  player's. With no moves, the player's is blank, or left out if the solver's is shown.
-- A turn has at most one ring. A climb that's refused in a stall gets just the stall's, and a turn
-  that two strips share is circled in the first.
-- No writing is written over. A height or a caption that would touch other writing or a zigzag moves
-  to the nearest clear place. A height may hide a little of a ring, or of a dotted or dashed line.
+- The solver's route starts from the puzzle as it was dealt, whatever the player has done.
 - Only with `--solve` does the margin say whether the player's game can still be won, which move lost
   it, or how much longer it was than the shortest.
+
+### Hints
+- `--hint` takes a level from 1 to 4. A missing or other level exits with 2, and writes no page.
+- A hint starts from where the player stands, if that can be won, and otherwise from just before the
+  move that lost. After a refused move, it's for the moves accepted before it, and the exit code is
+  still 1.
+- The way home is a shortest win from the hint's start. Among equals it's the first, comparing move
+  by move in the order A, A+B, A+C, A+D, B, B+C, B+D, C, C+D, D.
+- Level N gives the first N of four lines: the hint's start and how many moves win from there, the
+  next move, the freeze or that it's spent, and the whole way home. A won game gets one line at any
+  level, with its length and the shortest win's, and no way home.
+- A hint writes a freeze with its earlier letter first. The player's graph and a refusal have it as
+  it was typed.
+- The lines come after the game's report and before any "Shortest win". On the page they're in red,
+  below the player's game, and wrapped. Level 4 then draws "The way home", also in red.
+
+### Graphs
+- Graphs have a log scale, and go on in a new strip after every 30 moves. A graph of at most 15 moves
+  has columns twice as wide.
+- The player's graph comes first, then the way home, then the solver's. With no moves, the player's
+  is blank, or left out if the solver's is shown.
+- Every graph numbers its moves. The way home's numbers go on from the moves that are kept.
+- Where the player's graph ends, each aloft stone has its letter by its dot. With no moves, the names
+  at the start do that job.
+- Every stall is circled, and so is a climb that the player asked for and the updraft couldn't pay.
+- A turn has at most one ring. A climb that's refused in a stall gets just the stall's, and a turn
+  that two strips share is circled in the first.
+- A ring may take in more than its stones. The one for an unpaid climb also encloses any stone at
+  nearly the same height (storm 9, `CA`), and one at the far edge of a strip can cross the scale or
+  "the total".
+- Heights read from left to right in the order of the moves. A caption is below its ring, unless that
+  place is taken.
+- No writing is written over. A height, a letter or a caption that would touch other writing or a
+  zigzag moves to a clear place nearby. A height or a letter may hide a little of a ring, or of a
+  dotted or dashed line.
 - The handwriting is drawn with strokes, so a page needs no fonts. Each line's words are in its
   `aria-label`.
