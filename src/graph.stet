@@ -54,7 +54,7 @@ pub fn draw(game: Game, ink: Ink, edit top: Int) -> Html {
     marks.push(labels)
     for ring in rings { marks.push(caption(strip, ring, edit room)) }
     marks.push(ledger(strip, game, last))
-    top = ground + 6 * paper.square
+    top = ground + 7 * paper.square
   }
 
   "{marks}"
@@ -256,11 +256,14 @@ fn caption(strip: Strip, ring: Ring, edit room: Room) -> Html {
   pen.write_in(ring.caption, place, 15, strip.ink)
 }
 
-// Two rows below the ground: the move that reached each turn, and what the updraft then had.
+// Three rows below the ground: the number of the move that reached each turn, that move, and what
+// the updraft then had.
 fn ledger(strip: Strip, game: Game, last: Size) -> Html {
-  move_row = strip.ground + 20
-  updraft_row = strip.ground + 40
+  number_row = strip.ground + 16
+  move_row = strip.ground + 34
+  updraft_row = strip.ground + 52
   var marks: List<Html> = [
+    pen.write("no.", Point { x: axis - 12, y: number_row }, 11, :ink, :right),
     pen.write("move", Point { x: axis - 12, y: move_row }, 11, :ink, :right),
     pen.write("updraft", Point { x: axis - 12, y: updraft_row }, 11, :ink, :right),
   ]
@@ -270,6 +273,7 @@ fn ledger(strip: Strip, game: Game, last: Size) -> Html {
     updraft = game.clouds[turn].updraft
     marks.push(pen.write("{updraft}", Point { x, y: updraft_row }, 11, strip.ink, :middle))
     if turn > strip.first {
+      marks.push(pen.write("{turn}", Point { x, y: number_row }, 10, strip.ink, :middle))
       move = notation.write_move(game.moves[turn - 1])
       marks.push(pen.write(move, Point { x, y: move_row }, 13, strip.ink, :middle))
     }

@@ -56,17 +56,18 @@ test "a stall where two strips meet is circled once" {
   expect svg.count("aria-label='move'") == 2 and svg.count("pencil stall") == 1
 }
 
-test "the graph is labeled with each height reached, each move and the updraft" {
+test "the graph is labeled with each height reached, each numbered move and the updraft" {
   svg = plotted(Cloud([6, 5], 9), "A B A+B")
   penciled = svg.lines().filter_map(line => {
     label = try line.strip_prefix("<g class='pencil hand' role='img' aria-label='")
     label.cut('\'').0
   })
 
-  // The stones' names come first, then the heights, the stall at 19, and the updraft and move of
-  // each turn.
-  expect penciled
-    == ["B 5", "A 6", "3", "16", "19", "stalled", "9", "12", "A", "1", "B", "1", "A+B"]
+  // The stones' names come first, then the heights, the stall at 19, and the updraft, number and
+  // move of each turn.
+  expect penciled == [
+    "B 5", "A 6", "3", "16", "19", "stalled", "9", "12", "1", "A", "1", "2", "B", "1", "3", "A+B",
+  ]
 }
 
 test "a height label is moved aside if it would rub out the one before" {

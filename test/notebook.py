@@ -184,7 +184,7 @@ class Strip:
         self.ground = min(
             line[0][1] for line in rules if line[-1][0] == far_edge and line[0][1] > self.ceiling
         )
-        self.top, self.bottom = self.ceiling - 20, self.ground + 44
+        self.top, self.bottom = self.ceiling - 20, self.ground + 56
         self.shapes = [shape for shape in page.shapes if self.holds(*middle(shape.points))]
         writing = sorted((line for line in page.writing if self.holds(line.x, line.y)), key=across)
 
@@ -197,18 +197,18 @@ class Strip:
             assert label.text == str(2**power) and y == self.y(2**power), label
         self.total = the_one(int(line.text[11:]) for line in printed if "the total, " in line.text)
         assert self.ceiling == self.y(self.total), self.total
-        assert len(printed) == len(ticks) + 3, "there's more than the scale, total and row titles"
+        assert len(printed) == len(ticks) + 4, "there's more than the scale, total and row titles"
 
         handwritten = [line for line in writing if line.ink != "ink"]
         self.ink = the_one({line.ink for line in handwritten})
-        self.moves, self.updrafts = (
+        self.numbers, self.moves, self.updrafts = rows = [
             self.row(the_one(line for line in printed if line.text == title), handwritten)
-            for title in ("move", "updraft")
-        )
+            for title in ("no.", "move", "updraft")
+        ]
         plotted = [line for line in handwritten if line.y < self.ground]
         self.names = sorted((line for line in plotted if line.x < self.axis), key=upward)
         self.labels = [line for line in plotted if line.x > self.axis]
-        assert len(plotted) + len(self.moves) + len(self.updrafts) == len(handwritten)
+        assert len(plotted) + sum(map(len, rows)) == len(handwritten)
 
         # A label's patch may hide part of a ring, but never a zigzag or a dot.
         for shape in self.shapes:

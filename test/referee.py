@@ -293,6 +293,7 @@ def check_graph(strips, game):
         states = game.states[first : first + COLUMNS + 1]
         assert strip.total == sum(game.start[0]) + game.start[1]
         assert strip.moves == list(enumerate(moves, 1))
+        assert strip.numbers == [(column, str(first + column)) for column, _ in strip.moves]
         assert strip.updrafts == list(enumerate(str(state[1]) for state in states))
         check_names(strip, states[0])
         check_lines(strip, states, moves, is_last=strip is strips[-1])
