@@ -10,17 +10,17 @@ import ./room { Room }
 import ./rules { Cloud, Stone }
 
 const turns_across = 30
-const turn_width = 2 * paper.square
+const narrow_turn = 2 * paper.square
 const doubling_height = 3 * paper.square
 const axis = paper.left + 3 * paper.square
-const far_edge = axis + turns_across * turn_width
+const far_edge = axis + turns_across * narrow_turn
 const scale_edge = far_edge + 4
 const headroom = 2 * paper.square
 
 // One row of a graph, from the turn `first`. A game that's too long for one goes on in the next.
-data Strip { first: Size, ground: Int, ink: Ink }
+data Strip { first: Size, turn_width: Int, ground: Int, ink: Ink }
 
-fn Strip.x(self, turn: Int) -> Int { axis + (turn - @first) * turn_width }
+fn Strip.x(self, turn: Int) -> Int { axis + (turn - @first) * @turn_width }
 
 fn Strip.point(self, turn: Int, height: Int) -> Point {
   Point { x: @x(turn), y: @ground - rise(height) }
@@ -34,10 +34,12 @@ fn rise(height: Int) -> Int {
 
 // Draws the graph below `top`, and moves that down past it.
 pub fn draw(game: Game, ink: Ink, edit top: Int) -> Html {
+  // A game that would fill no more than half of a strip is spread out.
+  turn_width = if game.moves.size <= turns_across / 2 { 2 * narrow_turn } else { narrow_turn }
   var marks = List<Html>()
   for first in 0..max(game.moves.size, 1) by turns_across {
     ground = (top + headroom + rise(game.start().total)).round_up(paper.square)
-    strip = Strip { first, ground, ink }
+    strip = Strip { first, turn_width, ground, ink }
     last = min(first + turns_across, game.moves.size)
     rings = stalls(strip, game, last)
     var room = Room(plot_area(strip, game.start().total))

@@ -7,13 +7,13 @@ fn plotted(start: Cloud, moves: Str) -> Text {
   draw(play(start, notation.parse(moves)), :pencil, edit top).into_text()
 }
 
-// The two ends of every firm line, with x as a turn and y as pixels above the ground.
+// The two ends of every firm line, with x as a wide column and y as pixels above the ground.
 fn strokes(svg: Str, ground: Int) -> List<(Int, Int, Int, Int)> {
   svg.lines().filter_map(line => {
     path = try line.strip_prefix("<path class='pencil firm' d='M")
     numbers = path.replace("Q", " ").replace("'/>", "").words().filter_map(word => word.to_int())
     [x, y, _, _, end_x, end_y] = numbers else return none
-    ((x - 252) / 24, ground - y, (end_x - 252) / 24, ground - end_y)
+    ((x - 252) / 48, ground - y, (end_x - 252) / 48, ground - end_y)
   })
 }
 
@@ -34,6 +34,12 @@ test "a long game goes on in further strips, with every move drawn once" {
   svg = plotted(Cloud([27], 9205), "A".repeat(count))
   expect svg.count("<path class='pencil firm'") == count
   expect svg.count("aria-label='move'") == if count <= 30 { 1 } else if count == 31 { 2 } else { 4 }
+}
+
+test "columns are twice as wide in a graph of at most 15 moves, but not in a short last strip" {
+  (count, last_x) = each((1, 300), (15, 972), (16, 636), (30, 972), (31, 276))
+  dots = inked_points(plotted(Cloud([27], 9205), "A".repeat(count)), "firm")
+  expect dots.last()?.0 == F64(last_x)
 }
 
 test "each stall is circled, even one that the freeze rescues" {
@@ -71,14 +77,15 @@ test "the graph is labeled with each height reached, each numbered move and the 
 }
 
 test "a height label is moved aside if it would rub out the one before" {
-  // B climbs to 40, and the freeze then makes 36, whose label goes above it and to the left.
-  svg = plotted(Cloud([15, 13, 21], 54), "B A+C")
+  // B climbs to 40, and the freeze then makes 36, whose label goes above it and to the left. The
+  // moves after those keep the columns narrow.
+  svg = plotted(Cloud([15, 13, 21], 54), "B A+C BBBBBBBB AAAAAA")
   patches = svg.lines().filter_map(line => {
     patch = try line.strip_prefix("<ellipse ")
     patch.split('\'').filter_map(word => word.to_int())
   })
 
-  [[first_x, first_y, first_reach, _], [second_x, second_y, second_reach, _]] =
+  [[first_x, first_y, first_reach, _], [second_x, second_y, second_reach, _], ..] =
     patches else panic("each move has a label")
 
   // A patch reaches two pixels past its number.
@@ -197,7 +204,7 @@ test "no writing is written over or struck through by a zigzag, in any game" (
 ) {
   start = Cloud(heights[..each(3, 4)].map(height => height), updraft)
   var top = 0
-  svg = draw(random_game(start, each(3, 29, 70), seed), :pencil, edit top).into_text()
+  svg = draw(random_game(start, each(3, 15, 29, 70), seed), :pencil, edit top).into_text()
   expect overwritten(svg) == []
   expect crossed(svg, "firm") == []
 }

@@ -11,7 +11,7 @@ from typing import NamedTuple
 
 SVG = "{http://www.w3.org/2000/svg}"
 MARGIN = 192  # Remarks are to the left of this.
-COLUMNS = 30  # The moves in one strip of a graph.
+COLUMNS = 30  # The moves in one strip of a graph, if its columns are narrow.
 LETTER_WIDTH = 8  # Near enough to say where a line of writing ends.
 
 # How far a dot, a snowflake and a splash reach from their one point: left, up, right and down.
@@ -179,7 +179,6 @@ class Strip:
 
     def __init__(self, page, ceiling):
         (self.axis, self.ceiling), (far_edge, _) = ceiling
-        self.column_width = (far_edge - self.axis) / COLUMNS
         rules = page.outlines("ink light")
         self.ground = min(
             line[0][1] for line in rules if line[-1][0] == far_edge and line[0][1] > self.ceiling
@@ -201,6 +200,12 @@ class Strip:
 
         handwritten = [line for line in writing if line.ink != "ink"]
         self.ink = the_one({line.ink for line in handwritten})
+
+        # Columns are as wide as the first two entries of the bottom row are apart.
+        narrow = (far_edge - self.axis) / COLUMNS
+        bottom_row = [line.x for line in handwritten if line.y > self.bottom - 12]
+        self.spread = round((bottom_row[1] - self.axis) / narrow) if bottom_row[1:] else 1
+        self.column_width = self.spread * narrow
         self.numbers, self.moves, self.updrafts = rows = [
             self.row(the_one(line for line in printed if line.text == title), handwritten)
             for title in ("no.", "move", "updraft")

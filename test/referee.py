@@ -15,6 +15,7 @@ from pathlib import Path
 from notebook import COLUMNS, Page, encloses, middle
 
 LETTERS = "ABCD"
+WIDE_COLUMNS = 15  # A graph of no more moves than this has columns twice as wide.
 SEEDS = [*range(30), -(2**63), 2**63 - 1]
 
 # What each seed dealt when it was first published, which no later change may alter.
@@ -180,6 +181,8 @@ class Game:
 
 
 def place(turn):
+    if turn in (WIDE_COLUMNS, WIDE_COLUMNS + 1):
+        return f"at move {turn}"
     if turn % COLUMNS == 0:
         return "where strips meet" if turn else "at the start"
     return f"in strip {turn // COLUMNS + 1}"
@@ -201,7 +204,8 @@ def varied_games(start, rng):
     for _ in range(40):
         moves = random_moves(start, rng)
         for length, state in enumerate(states_of(start, moves)):
-            if length not in (0, COLUMNS, len(moves)) and rng.random() > 0.2:
+            is_edge = length in (0, WIDE_COLUMNS, WIDE_COLUMNS + 1, COLUMNS, len(moves))
+            if not is_edge and rng.random() > 0.2:
                 continue
             legal = legal_moves(state)
             illegal = [move for move in [*LETTERS, "A+B"] if move not in legal]
@@ -292,6 +296,7 @@ def check_graph(strips, game):
         moves = game.moves[first : first + COLUMNS]
         states = game.states[first : first + COLUMNS + 1]
         assert strip.total == sum(game.start[0]) + game.start[1]
+        assert not moves or strip.spread == (2 if len(game.moves) <= WIDE_COLUMNS else 1)
         assert strip.moves == list(enumerate(moves, 1))
         assert strip.numbers == [(column, str(first + column)) for column, _ in strip.moves]
         assert strip.updrafts == list(enumerate(str(state[1]) for state in states))
@@ -482,7 +487,7 @@ SITUATIONS = {
     *(
         f"{what} {where}"
         for what in ("ends", "stall", "unpaid climb")
-        for where in ("in strip 1", "where strips meet", "in strip 2")
+        for where in ("in strip 1", "at move 15", "at move 16", "where strips meet", "in strip 2")
     ),
     *(f"ring around {stones}" for stones in (1, 2, 3, 4)),
     *("ends at the start", "unpaid climb at the start", "stall in strip 3"),
