@@ -149,20 +149,23 @@ fn zigzag(strip: Strip, game: Game, turn: Size, edit room: Room) -> Html {
   "{marks}"
 }
 
-// The height that each move reached, on a patch of clean paper.
+// The height that each move reached, on a patch of clean paper. They read from left to right, as
+// each is kept to the left of the next. None strays so far left as to squeeze out the one before.
 fn height_labels(strip: Strip, game: Game, last: Size, edit room: Room) -> Html {
-  var marks = List<Html>()
-  for turn in strip.first..last {
+  var marks = List<Html>(), rightmost = room.bounds.right
+  for turn in reverse strip.first..last {
     height = game.clouds[turn + 1].heights[moved_stone(game, turn)]
     if height == 1 { continue }
     number = "{height}"
     reached = strip.point(turn + 1, height)
     wanted = pen.area(number, label_place(reached, height, game.moves[turn] is :freeze(_, _)), 11)
-    place = room.place(wanted, near: reached)
+    zone = Area { ..room.bounds, left: reached.x - 20, right: rightmost }
+    place = room.place(wanted, reached, zone)
     marks.push("{patch(place)}{pen.write_in(number, place, 11, strip.ink)}")
+    rightmost = place.center().x - 8
   }
 
-  "{marks}"
+  "{marks.reversed()}"
 }
 
 fn patch(area: Area) -> Html {
@@ -254,7 +257,7 @@ fn outline(strip: Strip, ring: Ring, edit room: Room) -> Html {
 // It goes below its ring and to the right, or as close to the ring as there's room.
 fn caption(strip: Strip, ring: Ring, edit room: Room) -> Html {
   wanted = pen.area(ring.caption, Point { x: ring.low.x + 38, y: ring.low.y + 40 }, 15)
-  place = room.place(wanted, near: ring.low)
+  place = room.place(wanted, ring.low, room.bounds)
   pen.write_in(ring.caption, place, 15, strip.ink)
 }
 

@@ -138,6 +138,30 @@ test "a height isn't written over the total" {
   expect overwritten(plotted(Cloud([27, 24, 28], 17), "CBBCBCBBBBBBBCCCCCCCCCCCCACC A+C")) == []
 }
 
+// Names each height that begins or ends no further right than the one before it, in one strip.
+fn swapped(svg: Str) -> List<Text> {
+  svg.split_text("aria-label='updraft'").list().flat_map(strip => {
+    // A height is the first writing after its patch.
+    heights = strip.split_text("<ellipse ")
+      .list()[1..]
+      .map(patched => writing(patched)[0])
+      .filter(label => label.text.to_int() is not none)
+    var pairs = List<Text>()
+    for index in 1..heights.size {
+      (one, next) = (heights[index - 1], heights[index])
+      if next.left <= one.left or next.right <= one.right {
+        pairs.push("{next.text} before {one.text}")
+      }
+    }
+
+    pairs
+  })
+}
+
+test "heights read from left to right in the order of the moves" {
+  expect swapped(plotted(Cloud([47, 44, 52], 15), "BBCCBCCCBCCBCBCCCBBBBAABBBBBB")) == []
+}
+
 // Points along the marks of one kind, such as "firm". A line's slight bow is left out.
 fn inked_points(svg: Str, kind: Str) -> List<(F64, F64)> {
   var points = List<(F64, F64)>()
@@ -197,7 +221,7 @@ fn random_game(start: Cloud, length: Int, seed: Int) -> Game {
   play(start, moves + [Move.step(rng.below(stones))])
 }
 
-test "no writing is written over or struck through by a zigzag, in any game" (
+test "no writing is written over, struck through by a zigzag or out of order, in any game" (
   heights: [StartingHeight; 4],
   updraft: StartingUpdraft,
   seed: Int,
@@ -207,4 +231,5 @@ test "no writing is written over or struck through by a zigzag, in any game" (
   svg = draw(random_game(start, each(3, 15, 29, 70), seed), :pencil, edit top).into_text()
   expect overwritten(svg) == []
   expect crossed(svg, "firm") == []
+  expect swapped(svg) == []
 }

@@ -28,6 +28,8 @@ pub fn Area.overlaps(self, other: Area) -> Bool {
   @left < other.right and other.left < @right and @top < other.bottom and other.top < @bottom
 }
 
+pub fn Area.has(self, at: Point) -> Bool { @left <= at.x <= @right and @top <= at.y <= @bottom }
+
 pub fn Area.holds(self, other: Area) -> Bool {
   @left <= other.left and other.right <= @right and @top <= other.top and other.bottom <= @bottom
 }

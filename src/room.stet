@@ -2,7 +2,7 @@
 import ./pen { Area, Point }
 
 // Labels stay within `bounds`.
-pub type Room { bounds: Area, taken: List<Area> }
+pub type Room { pub readonly bounds: Area, taken: List<Area> }
 
 pub fn Room.new(bounds: Area) -> Room { Room { bounds, taken: [] } }
 
@@ -23,25 +23,27 @@ pub fn Room.reserve_line(edit self, from: Point, to: Point) {
 }
 
 // Reserves the wanted area if it's free, and else the free one of its size that's nearest to
-// `near`.
-pub fn Room.place(edit self, wanted: Area, near: Point) -> Area {
-  area = if @is_free(wanted) { wanted } else { @nearest_free(wanted, near) }
+// `near`. Either way, its center is in `zone`.
+pub fn Room.place(edit self, wanted: Area, near: Point, zone: Area) -> Area {
+  area = @find(wanted, near, zone) else panic("a strip has room for all of its labels")
   @reserve(area)
   area
 }
 
-fn Room.nearest_free(self, wanted: Area, near: Point) -> Area {
+fn Room.find(self, wanted: Area, near: Point, zone: Area) -> Area? {
+  if zone.has(wanted.center()) and @is_free(wanted) { return wanted }
   for distance in 0..(@bounds.right - @bounds.left) {
     for across in reverse -distance..=distance {
       down = distance - across.abs()
       for y in [near.y - down, near.y + down] {
-        area = wanted.centered_on(Point { x: near.x + across, y })
-        if @is_free(area) { return area }
+        center = Point { x: near.x + across, y }
+        area = wanted.centered_on(center)
+        if zone.has(center) and @is_free(area) { return area }
       }
     }
   }
 
-  panic("a strip has room for all of its labels")
+  none
 }
 
 fn Room.is_free(self, area: Area) -> Bool {
@@ -52,6 +54,13 @@ test "a label gets the place that it wants, or else the nearest that's free and 
   var room = Room(Area { left: 0, top: 0, right: 100, bottom: 100 })
   wanted = Area { left: 40, top: 4, right: 60, bottom: 14 }
   near = Point { x: 50, y: 8 }
-  expect room.place(wanted, near) == wanted
-  expect room.place(wanted, near) == Area { ..wanted, top: 14, bottom: 24 }
+  expect room.place(wanted, near, room.bounds) == wanted
+  expect room.place(wanted, near, room.bounds) == Area { ..wanted, top: 14, bottom: 24 }
+}
+
+test "a label keeps to its zone, even if the place that it wants is free" {
+  var room = Room(Area { left: 0, top: 0, right: 100, bottom: 100 })
+  wanted = Area { left: 40, top: 4, right: 60, bottom: 14 }
+  expect room.place(wanted, wanted.center(), Area { ..room.bounds, right: 45 })
+    == Area { ..wanted, left: 35, right: 55 }
 }

@@ -25,22 +25,24 @@ DEALS = Path(__file__).with_name("deals.txt").read_text().splitlines()
 MUCH_PLAYED = {2, 4, 5, 7, 9, 10, 11, 12, 13, 17, 20, 21, 23, 25, 26, 27, 28}
 
 # Games that chance seldom finds. The last move may be one that's refused.
-RARE_GAMES = {
+RARE_GAMES = [
     # Two labels want the same place.
-    22: "ACADDDDB A+C",
+    (22, "ACADDDDB A+C"),
     # A height wants a place that's just below the total, on the scale, or on the total.
-    42: "CBCCCBCBBCCCC A+C BBBBBBBBBBBBA",
-    230: "ABAABABABABAAABAAAAAABAABBA B+C BB",
-    393: "CBBCBCBBBBBBBCCCCCCCCCCCCACC A+C",
+    (42, "CBCCCBCBBCCCC A+C BBBBBBBBBBBBA"),
+    (230, "ABAABABABABAAABAAAAAABAABBA B+C BB"),
+    (393, "CBBCBCBBBBBBBCCCCCCCCCCCCACC A+C"),
     # Two captions want the same place.
-    64: "A A+C B",
+    (64, "A A+C B"),
     # It stalls in a third strip.
-    236: "ABBBCCCACAABAACCCCCCCAABBCACCCCCCAAACC A+C AABBAAAAAAAAAAAAAAAAAA",
+    (236, "ABBBCCCACAABAACCCCCCCAABBCACCCCCCAAACC A+C AABBAAAAAAAAAAAAAAAAAA"),
     # It stalls at move 30, and the freeze rescues it.
-    258: "DBDAAABADBDBBBBAACCBBACBCBCBDD C+D CCCCCC",
+    (258, "DBDAAABADBDBBBBAACCBBACBCBCBDD C+D CCCCCC"),
     # It stalls with four stones aloft.
-    343: "DADD A+D",
-}
+    (343, "DADD A+D"),
+    # The 13 wants a place to the left of the 26 before it.
+    (42, "BBCCBCCCBCCBCBCCCBBBBAABBBBBB"),
+]
 
 # The blue ink that says nothing about a storm. It's spelled out so that no hint can pass as it.
 METHOD = (
@@ -264,12 +266,9 @@ def check_lines(strip, states, moves, is_last):
     assert len(splashes) == len(landings)
     assert all(math.dist(splash, end) < 8 for [splash], end in zip(splashes, landings))
     written = [label for label in strip.labels if label.text.isdigit()]
-    assert sorted(label.text for label in written) == sorted(text for text, _ in labels)
-    for text, end in labels:
-        alike = [label for label in written if label.text == text]
-        distance, label = min((math.dist((at.x, at.y), end), at) for at in alike)
-        assert distance < 20, label
-        written.remove(label)
+    assert [label.text for label in written] == [text for text, _ in labels]
+    for label, (_, end) in zip(written, labels):
+        assert math.dist((label.x, label.y), end) < 20, label
 
 
 def check_rings(strip, rings):
@@ -465,8 +464,7 @@ def check_storm(seed):
         games = [Game(start, moves) for moves in whole_games]
         if seed in MUCH_PLAYED:
             games += varied_games(start, rng)
-        if seed in RARE_GAMES:
-            *moves, last = parse(RARE_GAMES[seed])
+        for *moves, last in (parse(moves) for storm, moves in RARE_GAMES if storm == seed):
             is_legal = last in legal_moves(states_of(start, moves)[-1])
             games.append(Game(start, [*moves, last]) if is_legal else Game(start, moves, last))
         for game in games:
@@ -500,5 +498,5 @@ SITUATIONS = {
 
 if __name__ == "__main__":
     with ProcessPoolExecutor(4) as pool:
-        met = set().union(*pool.map(check_storm, {*SEEDS, *RARE_GAMES}))
+        met = set().union(*pool.map(check_storm, {*SEEDS, *dict(RARE_GAMES)}))
     assert SITUATIONS <= met, f"no game had {SITUATIONS - met}"
