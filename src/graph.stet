@@ -211,6 +211,11 @@ fn splash(at: Point, ink: Ink, edit room: Room) -> Html {
 // It goes around the stones from `high` to `low`, which are at the same turn.
 data Ring { high: Point, low: Point, caption: Text }
 
+fn Ring.center(self) -> Point { Point { ..@high, y: (@high.y + @low.y) / 2 + 3 } }
+
+// How far it reaches from its center, up and down.
+fn Ring.tall(self) -> F64 { F64(@low.y - @high.y) / 2.0 + 20.0 }
+
 fn Strip.ring(self, turn: Size, heights: [Size], caption: Str) -> Ring {
   high = @point(turn, heights.max() else panic("a ring is around some stones"))
   low = @point(turn, heights.min() else panic("a ring is around some stones"))
@@ -236,8 +241,7 @@ fn stalls(strip: Strip, game: Game, last: Size) -> List<Ring> {
 
 // A loop that overshoots its start, as a hand's does.
 fn outline(strip: Strip, ring: Ring, edit room: Room) -> Html {
-  center = Point { ..ring.high, y: (ring.high.y + ring.low.y) / 2 + 3 }
-  tall = F64(ring.low.y - ring.high.y) / 2.0 + 20.0
+  (center, tall) = (ring.center(), ring.tall())
   wide = 13.0 + tall / 6.0
   var path = "", previous: Point? = none
   for index in 0..=44 {
@@ -254,10 +258,13 @@ fn outline(strip: Strip, ring: Ring, edit room: Room) -> Html {
   "<path class='{strip.ink} stall' d='{path}'/>\n"
 }
 
-// It goes below its ring and to the right, or as close to the ring as there's room.
+// It goes below its ring, to the right if it can. If all of that is taken, it goes as close to the
+// ring as there's room.
 fn caption(strip: Strip, ring: Ring, edit room: Room) -> Html {
   wanted = pen.area(ring.caption, Point { x: ring.low.x + 38, y: ring.low.y + 40 }, 15)
-  place = room.place(wanted, ring.low, room.bounds)
+  foot = pen.offset(ring.center(), 0.0, ring.tall())
+  below = Area { left: foot.x - 44, top: foot.y + 6, right: foot.x + 44, bottom: foot.y + 22 }
+  place = room.try_place(wanted, foot, below) else room.place(wanted, ring.low, room.bounds)
   pen.write_in(ring.caption, place, 15, strip.ink)
 }
 

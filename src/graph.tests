@@ -126,6 +126,12 @@ test "a caption isn't written over the caption before it" {
   expect overwritten(plotted(Cloud([50, 17, 43], 4), "A A+C B")) == []
 }
 
+test "a caption at the far edge stays below its ring" {
+  svg = plotted(Cloud([47, 44, 52], 15), "BBCCBCCCBCCBCBCCCBBBBAABBBBBB")
+  caption = writing(svg).first_where(line => line.text == "stalled") else panic("it stalls")
+  expect inked_points(svg, "stall").all(((_, y)) => y < caption.top)
+}
+
 test "a caption isn't written over a height" {
   expect overwritten(plotted(Cloud([45, 40, 18], 4), "B A")) == []
 }

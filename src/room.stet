@@ -25,7 +25,12 @@ pub fn Room.reserve_line(edit self, from: Point, to: Point) {
 // Reserves the wanted area if it's free, and else the free one of its size that's nearest to
 // `near`. Either way, its center is in `zone`.
 pub fn Room.place(edit self, wanted: Area, near: Point, zone: Area) -> Area {
-  area = @find(wanted, near, zone) else panic("a strip has room for all of its labels")
+  @try_place(wanted, near, zone) else panic("a strip has room for all of its labels")
+}
+
+// The same, for a zone that may be full.
+pub fn Room.try_place(edit self, wanted: Area, near: Point, zone: Area) -> Area? {
+  area = try @find(wanted, near, zone)
   @reserve(area)
   area
 }

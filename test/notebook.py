@@ -179,6 +179,7 @@ class Strip:
 
     def __init__(self, page, ceiling):
         (self.axis, self.ceiling), (far_edge, _) = ceiling
+        self.far_edge = far_edge
         rules = page.outlines("ink light")
         self.ground = min(
             line[0][1] for line in rules if line[-1][0] == far_edge and line[0][1] > self.ceiling
@@ -187,6 +188,7 @@ class Strip:
         self.shapes = [shape for shape in page.shapes if self.holds(*middle(shape.points))]
         writing = sorted((line for line in page.writing if self.holds(line.x, line.y)), key=across)
 
+        self.writing = writing
         printed = [line for line in writing if line.ink == "ink"]
         ticks = [y for (x, y), *_ in rules if x > far_edge and self.holds(x, y)]
         ticks.sort(reverse=True)
@@ -216,16 +218,26 @@ class Strip:
         assert len(plotted) + sum(map(len, rows)) == len(handwritten)
 
         # A label's patch may hide part of a ring, but never a zigzag or a dot.
-        for shape in self.shapes:
-            ink, kind = shape.style.split()
-            if ink != self.ink or kind == "dotted":
-                continue
+        for shape in filter(self.is_solid, self.shapes):
             for label in touched(shape, plotted):
-                is_hidden = kind == "stall" and shape in page.below_patch(label)
+                is_hidden = "stall" in shape.style and shape in page.below_patch(label)
                 assert is_hidden, ("a label is crossed", label, shape)
 
     def holds(self, x, y):
         return x > MARGIN and self.top <= y <= self.bottom
+
+    def is_clear(self, box):
+        """Whether a part of the plot has no writing, and no marks but dotted lines and rules."""
+        if not Box(self.axis, self.top, self.far_edge, self.ground).holds(box):
+            return False
+        blank = [Writing("", self.ink, box.left, box.top, box)]
+        marks = [shape for shape in self.shapes if self.is_solid(shape)]
+        is_written_on = any(line.box.overlaps(box) for line in self.writing)
+        return not is_written_on and not any(touched(shape, blank) for shape in marks)
+
+    def is_solid(self, shape):
+        ink, kind = shape.style.split()
+        return ink == self.ink and kind != "dotted"
 
     def row(self, title, writing):
         """The entries that are level with a row's title, each with the column that it's under."""

@@ -4,6 +4,7 @@
 It reads each puzzle and route off the page itself, as a player would.
 """
 import functools
+import itertools
 import math
 import os
 import random
@@ -12,7 +13,7 @@ import subprocess
 from concurrent.futures import ProcessPoolExecutor
 from pathlib import Path
 
-from notebook import COLUMNS, Page, encloses, middle
+from notebook import COLUMNS, Box, Page, encloses, middle
 
 LETTERS = "ABCD"
 WIDE_COLUMNS = 15  # A graph of no more moves than this has columns twice as wide.
@@ -40,7 +41,7 @@ RARE_GAMES = [
     (258, "DBDAAABADBDBBBBAACCBBACBCBCBDD C+D CCCCCC"),
     # It stalls with four stones aloft.
     (343, "DADD A+D"),
-    # The 13 wants a place to the left of the 26 before it.
+    # The 13 wants a place to the left of the 26 before it, and the caption one off the strip.
     (42, "BBCCBCCCBCCBCBCCCBBBBAABBBBBB"),
 ]
 
@@ -271,6 +272,14 @@ def check_lines(strip, states, moves, is_last):
         assert math.dist((label.x, label.y), end) < 20, label
 
 
+def has_room_below(strip, x, bottom, caption):
+    """Whether a caption would fit anywhere below a ring, with some clear paper around it."""
+    reach = (caption.box.right - caption.box.left) / 2 + 8
+    places = itertools.product(range(-40, 41, 4), range(8, 19, 2))
+    centers = [(x + across, bottom + down) for across, down in places]
+    return any(strip.is_clear(Box(u - reach, v - 12, u + reach, v + 12)) for u, v in centers)
+
+
 def check_rings(strip, rings):
     """Each ring is centered on its column, closely around its stones, with its caption by it."""
     drawn = sorted(strip.marks("stall"), key=middle)
@@ -283,8 +292,10 @@ def check_rings(strip, rings):
         assert abs(middle(outline)[0] - x) < 3, rings
         assert all(encloses(outline, x, y) for y in ys), rings
         assert min(ys) - top < 36 and bottom - max(ys) < 36, rings
-        boxes = [label.box for label in captions if label.text == text]
-        assert min(box.distance(*point) for box in boxes for point in outline) < 24, rings
+        alike = [label for label in captions if label.text == text]
+        assert min(label.box.distance(*point) for label in alike for point in outline) < 24, rings
+        is_below = any(abs(label.x - x) < 48 and 0 < label.y - bottom < 24 for label in alike)
+        assert is_below or not has_room_below(strip, x, bottom, alike[0]), rings
 
 
 def check_graph(strips, game):
