@@ -14,7 +14,7 @@ const narrow_turn = 2 * paper.square
 const doubling_height = 3 * paper.square
 const axis = paper.left + 3 * paper.square
 const far_edge = axis + turns_across * narrow_turn
-const scale_edge = far_edge + 4
+const scale_edge = far_edge + 2 * paper.square + 4  // This leaves room to label the last column.
 const headroom = 2 * paper.square
 
 // One row of a graph, from the turn `first`. A game that's too long for one goes on in the next.
@@ -49,11 +49,13 @@ pub fn draw(game: Game, ink: Ink, edit top: Int) -> Html {
     for turn in first..last { marks.push(waits(strip, game, turn, edit room)) }
     for turn in first..last { marks.push(zigzag(strip, game, turn, edit room)) }
 
-    // A height label keeps clear of the zigzags. To stay by its stone, it hides a little of any
-    // dotted line or ring, so the rings are drawn below it but claim their room after it.
-    labels = height_labels(strip, game, last, edit room)
+    // A height or a letter keeps clear of the zigzags. To stay by its stone, it hides a little of
+    // any dotted line or ring, so the rings are drawn below it but claim their room after it.
+    var labels = List<Html>()
+    if last > 0 and last == game.moves.size { labels.push(end_letters(strip, game, edit room)) }
+    labels.push(height_labels(strip, game, last, edit room))
     for ring in rings { marks.push(outline(strip, ring, edit room)) }
-    marks.push(labels)
+    marks.append(labels)
     for ring in rings { marks.push(caption(strip, ring, edit room)) }
     marks.push(ledger(strip, game, last))
     top = ground + 7 * paper.square
@@ -99,11 +101,9 @@ fn axes(strip: Strip, total: Int, edit room: Room) -> Html {
 
 // Names the stones where their lines begin. Names keep clear of each other, and of a ring there.
 fn stone_names(strip: Strip, cloud: Cloud, rings: [Ring], edit room: Room) -> Html {
-  var stones = List.filled_by(cloud.heights.size, stone => stone)
-  stones.retain(stone => cloud.is_aloft(stone))
   gap = if rings.any(ring => ring.low.x == axis) { 22 } else { 8 }
   var marks = List<Html>(), lowest_free = strip.ground
-  for stone in stones.sorted_by(stone => cloud.heights[stone]) {
+  for stone in lowest_first(cloud) {
     start = strip.point(strip.first, cloud.heights[stone])
     y = min(start.y + 5, lowest_free)
     name = "{notation.letter(stone)} {cloud.heights[stone]}"
@@ -113,6 +113,39 @@ fn stone_names(strip: Strip, cloud: Cloud, rings: [Ring], edit room: Room) -> Ht
   }
 
   "{marks}"
+}
+
+// The stones that are aloft.
+fn lowest_first(cloud: Cloud) -> List<Stone> {
+  var stones = List.filled_by(cloud.heights.size, stone => Stone(stone))
+  stones.retain(stone => cloud.is_aloft(stone))
+  stones.sorted_by(stone => cloud.heights[stone])
+}
+
+// Each aloft stone's letter, to the right of the dot where the game ends. Where dots are close
+// together, their letters are stacked in the same order.
+fn end_letters(strip: Strip, game: Game, edit room: Room) -> Html {
+  stones = lowest_first(game.end())
+  dots = stones.map(stone => strip.point(game.moves.size, game.end().heights[stone]))
+  x = strip.x(game.moves.size) + if game.moves.last() is some(:freeze(_, _)) { 15 } else { 9 }
+  var marks = List<Html>()
+  for index, y in spread(dots.map(end => end.y), 14) {
+    letter = "{notation.letter(stones[index])}"
+    wanted = pen.area(letter, Point { x, y: y + 4 }, 12)
+    place = room.place(wanted, dots[index], room.bounds)
+    marks.push("{patch(place)}{pen.write_in(letter, place, 12, strip.ink)}")
+  }
+
+  "{marks}"
+}
+
+// Moves levels, lowest first, until they're `gap` apart. Each goes halfway between where those
+// below would push it and where those above would, so a crowd stays centered.
+fn spread(levels: [Int], gap: Int) -> List<Int> {
+  var raised = copy levels, lowered = copy levels
+  for at in 1..levels.size { raised[at] = min(raised[at], raised[at - 1] - gap) }
+  for at in reverse 1..levels.size { lowered[at - 1] = max(lowered[at - 1], lowered[at] + gap) }
+  List.filled_by(levels.size, at => (raised[at] + lowered[at]) / 2)
 }
 
 // A dotted line for each stone that hung still during a move, with a dot where the game ends.

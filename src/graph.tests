@@ -69,11 +69,23 @@ test "the graph is labeled with each height reached, each numbered move and the 
     label.cut('\'').0
   })
 
-  // The stones' names come first, then the heights, the stall at 19, and the updraft, number and
-  // move of each turn.
-  expect penciled == [
-    "B 5", "A 6", "3", "16", "19", "stalled", "9", "12", "1", "A", "1", "2", "B", "1", "3", "A+B",
-  ]
+  // The stones' names come first, then the letter where it ends, the heights, the stall at 19, and
+  // the updraft, number and move of each turn.
+  expect penciled.join(", ") == "B 5, A 6, A, 3, 16, 19, stalled, 9, 12, 1, A, 1, 2, B, 1, 3, A+B"
+}
+
+test "where a game ends, each aloft stone has its letter by its dot" {
+  // A has landed. After five moves, B's dot at 17 and C's at 7 are 147 and 101 pixels up.
+  letters = writing(plotted(Cloud([8, 17, 28], 1), "AAA CC"))
+    .filter(line => line.text.size == 1 and line.text[0].is_letter() and line.bottom < 240.0)
+  expect letters.map(line => (line.text, line.left.round(), 240.0 - line.bottom))
+    == [("C", 498.0, 97.0), ("B", 498.0, 143.0)]
+}
+
+test "crowded letters are spread evenly about their dots" {
+  expect spread([100, 100, 100, 40], 14) == [114, 100, 86, 40]
+  expect spread([100, 96], 14) == [105, 91]
+  expect spread([], 14) == []
 }
 
 test "a height label is moved aside if it would rub out the one before" {
@@ -85,7 +97,7 @@ test "a height label is moved aside if it would rub out the one before" {
     patch.split('\'').filter_map(word => word.to_int())
   })
 
-  [[first_x, first_y, first_reach, _], [second_x, second_y, second_reach, _], ..] =
+  [_letter, [first_x, first_y, first_reach, _], [second_x, second_y, second_reach, _], ..] =
     patches else panic("each move has a label")
 
   // A patch reaches two pixels past its number.

@@ -2,7 +2,7 @@
 import markup
 import ./pen
 
-pub const width = 1008
+pub const width = 1032
 pub const square = 12
 pub const color = "#faf6e8"
 

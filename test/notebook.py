@@ -179,7 +179,6 @@ class Strip:
 
     def __init__(self, page, ceiling):
         (self.axis, self.ceiling), (far_edge, _) = ceiling
-        self.far_edge = far_edge
         rules = page.outlines("ink light")
         self.ground = min(
             line[0][1] for line in rules if line[-1][0] == far_edge and line[0][1] > self.ceiling
@@ -192,6 +191,7 @@ class Strip:
         printed = [line for line in writing if line.ink == "ink"]
         ticks = [y for (x, y), *_ in rules if x > far_edge and self.holds(x, y)]
         ticks.sort(reverse=True)
+        self.scale_edge = max(x for (x, y), *_ in rules if y == self.ground)
         self.doubling = ticks[0] - ticks[1]
         for power, y in enumerate(ticks):
             label = the_one(line for line in printed if line.x > far_edge and abs(line.y - y) < 4)
@@ -214,7 +214,9 @@ class Strip:
         ]
         plotted = [line for line in handwritten if line.y < self.ground]
         self.names = sorted((line for line in plotted if line.x < self.axis), key=upward)
-        self.labels = [line for line in plotted if line.x > self.axis]
+        labels = [line for line in plotted if line.x > self.axis]
+        self.letters = sorted((line for line in labels if line.text.isupper()), key=upward)
+        self.labels = [line for line in labels if not line.text.isupper()]
         assert len(plotted) + sum(map(len, rows)) == len(handwritten)
 
         # A label's patch may hide part of a ring, but never a zigzag or a dot.
@@ -228,7 +230,7 @@ class Strip:
 
     def is_clear(self, box):
         """Whether a part of the plot has no writing, and no marks but dotted lines and rules."""
-        if not Box(self.axis, self.top, self.far_edge, self.ground).holds(box):
+        if not Box(self.axis, self.top, self.scale_edge, self.ground).holds(box):
             return False
         blank = [Writing("", self.ink, box.left, box.top, box)]
         marks = [shape for shape in self.shapes if self.is_solid(shape)]

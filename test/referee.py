@@ -43,6 +43,8 @@ RARE_GAMES = [
     (343, "DADD A+D"),
     # The 13 wants a place to the left of the 26 before it, and the caption one off the strip.
     (42, "BBCCBCCCBCCBCBCCCBBBBAABBBBBB"),
+    # Three letters want the same place, at the far edge.
+    (155, "DACCCDADCDDADCAB"),
 ]
 
 # The blue ink that says nothing about a storm. It's spelled out so that no hint can pass as it.
@@ -239,6 +241,15 @@ def check_names(strip, state):
         assert -3 < strip.y(height) - name.y < 3 + 14 * below, name
 
 
+def check_letters(strip, column, stones):
+    """Each stone's letter is by its dot, and a higher stone's is higher on the page."""
+    assert sorted(letter.text for letter in strip.letters) == sorted(stones)
+    assert [stones[letter.text] for letter in strip.letters] == sorted(stones.values())
+    for letter in strip.letters:
+        dot = (strip.x(column), strip.y(stones[letter.text]))
+        assert letter.box.distance(*dot) < 20, letter
+
+
 def check_lines(strip, states, moves, is_last):
     """Compares every line, dot and label in a strip with the part of the game that it shows."""
     firm = [[(strip.x(0), strip.y(height))] for height in aloft(states[0]).values()]
@@ -311,7 +322,9 @@ def check_graph(strips, game):
         assert strip.numbers == [(column, str(first + column)) for column, _ in strip.moves]
         assert strip.updrafts == list(enumerate(str(state[1]) for state in states))
         check_names(strip, states[0])
-        check_lines(strip, states, moves, is_last=strip is strips[-1])
+        is_last = strip is strips[-1]
+        check_lines(strip, states, moves, is_last)
+        check_letters(strip, len(moves), aloft(game.end) if is_last and moves else {})
 
         # A turn that two strips share is circled in the first.
         turns = [turn for turn in rings if turn <= first + COLUMNS]
