@@ -7,7 +7,9 @@ import ./rules { Cloud, Move }
 // The clouds that are first reached after some number of moves, each with a route to it.
 type Layer = Map<Cloud, List<Move>>
 
-// Returns a shortest winning route, or none if the cloud can't be won.
+// Returns a shortest winning route, or none if the cloud can't be won. Among equals it's the first
+// in the order A, A+B, A+C, B, B+C, C, which hints promise. That's because moves are tried in that
+// order, and a layer keeps its clouds in the order that they were found.
 pub fn solve(start: Cloud) -> List<Move>? {
   claim if result is some(best) { start.is_won_by(best) }
   claim every route: List<Move> {

@@ -49,3 +49,26 @@ test "the solver agrees with trying every route" {
     expect not model_wins_within(plain, updraft, true, 40)
   }
 }
+
+// The first win of just this length, trying A, A+B, A+C, A+D, B and so on at each move.
+fn first_win(cloud: Cloud, length: Int) -> List<Move>? {
+  if length == 0 {
+    return if cloud.is_won() { List<Move>() } else { none }
+  }
+
+  for one in 0..cloud.heights.size {
+    for other in one..cloud.heights.size {
+      move = if one == other { Move.step(one) } else { Move.freeze(one, other) }
+      next = cloud.after(move) else continue
+      if first_win(next, length - 1) is some(rest) { return [move] + rest }
+    }
+  }
+
+  none
+}
+
+test "among equally short wins, the solver takes the first" {
+  cloud = Cloud([each(2..7), each(2..7), each(2, 3), each(1, 2, 4)], each(0, 9))
+  route = solve(cloud) else return
+  expect first_win(cloud, route.size) == route
+}

@@ -1,5 +1,6 @@
 // What the solver makes of the player's game. The margin states it as fact.
 import ./game { Game }
+import ./rules { Move }
 import ./solver
 
 // Moves are numbered from 1, so move N is the one that leads to `clouds[N]`.
@@ -23,7 +24,17 @@ pub fn judge(played: Game, solved: Game) -> Verdict {
   }
 
   if played.end().is_won() { return :won(played.moves.size - solved.moves.size) }
-  last_chance = played.clouds.find_last_where(cloud => solver.solve(cloud) is not none)
-    else panic("the storm can be won from its start")
-  if last_chance == played.moves.size { :still_winnable } else { :lost_at(last_chance + 1) }
+  turn = last_chance(played).turn
+  if turn == played.moves.size { :still_winnable } else { :lost_at(turn + 1) }
+}
+
+// The last turn from which a game could be won, and a shortest win from there.
+pub data Chance { turn: Size, route: List<Move> }
+
+pub fn last_chance(played: Game) -> Chance {
+  for turn, cloud in reverse played.clouds {
+    if solver.solve(cloud) is some(route) { return Chance { turn, route } }
+  }
+
+  panic("the storm can be won from its start")
 }
