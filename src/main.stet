@@ -1,7 +1,8 @@
-// hailstone SEED [MOVES...] [--solve] [--out FILE]
+// hailstone SEED [MOVES...] [--hint LEVEL] [--solve] [--out FILE]
 import cli
 import io
 import ./game
+import ./hint
 import ./notation
 import ./page
 import ./puzzle
@@ -13,17 +14,19 @@ import ./words
 data Options {
   seed: Int,          // which storm to deal
   moves: List<Text>,  // A moves stone A, and A+C freezes A and C together
+  hint: hint.Level?,  // 1 says if you can win, 2 adds the next move, 3 the freeze, 4 the way home
   solve: Bool,        // add a shortest win, in red
   out: cli.File?,     // save the page here, in place of printing it
 }
 
 Options is cli.Cli {
-  seed as "SEED", moves as "MOVES", solve as "-s --solve", out as "-o --out"
+  seed as "SEED", moves as "MOVES", hint as "--hint LEVEL", solve as "-s --solve", out as "-o --out"
 }
 
-// Nothing is given away unasked. Apart from dealing, there are two ways to learn what the solver
-// knows, and neither is taken without --solve, whatever the ink and wherever the words would go.
-claim never uses solver.search except [puzzle.deal, verdict.judge]
+// Nothing is given away unasked. Apart from dealing, there are three ways to learn what the solver
+// knows, whatever the ink and wherever the words would go. Two need --solve, and the third is a
+// hint of just the level that was asked for.
+claim never uses solver.search except [puzzle.deal, verdict.judge, hint.give]
 
 claim before puzzle.Puzzle.solved(_) {
   any cli.read<Options>(_, _, _, _, _) returned options { options.solve }
@@ -33,7 +36,14 @@ claim before verdict.judge(_, _) {
   any cli.read<Options>(_, _, _, _, _) returned options { options.solve }
 }
 
+claim before hint.give(_, level) {
+  any cli.read<Options>(_, _, _, _, _) returned options { options.hint == level }
+}
+
 fn main() -> u8 {
+  // Hints from one turn after another would add up to the way home.
+  claim hint.give.calls.size <= 1
+
   options = cli.read<Options>("hailstone") catch e { return cli.report(e) }
   moves = notation.parse(options.moves.join(" ")) catch e {
     return match e {
@@ -44,6 +54,7 @@ fn main() -> u8 {
 
   dealt = puzzle.deal(options.seed)
   played = game.play(dealt.start, moves)
+  hinted = if options.hint is some(level) { hint.give(played, level) } else { none }
   solved = if options.solve { dealt.solved() } else { none }
   svg = page.draw(page.Notes { seed: options.seed, played, solved }).xml()
   io.save_or_print(options.out?.path(), add => add(svg)) catch e {
@@ -52,6 +63,10 @@ fn main() -> u8 {
 
   io.print_error("Storm {options.seed}: {words.position(dealt.start)}.")
   for line in words.report(played) { io.print_error(line) }
+  if hinted is some(given) {
+    for line in words.hint_lines(played, given) { io.print_error(line) }
+  }
+
   if solved is some(best) { io.print_error(words.solution(best.moves)) }
 
   if played.refused is none { 0 } else { 1 }

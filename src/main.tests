@@ -88,3 +88,106 @@ test "the solver's route is in red, and only when it's asked for" with scenarios
     expect asked.contains("is refused") == (moves == "b")
   })
 }
+
+// Checks a command's exit code, and the last lines that it reports.
+fn expect_last_lines(arguments: Str, exit_code: Int, lines: [Str]) {
+  result = run_command(arguments)
+  expect result.exit_code == exit_code and result.stderr.lines().last_items(lines.size) == lines
+}
+
+test "with no moves, a hint starts from the deal" with scenarios {
+  with_tool(() => {
+    expect_last_lines("11 --hint 1 --out page.svg", 0, [
+      "Storm 11: A 8, B 17, C 28, updraft 1.",
+      "Hint: it can be won from here in 16 moves.",
+    ])
+  })
+}
+
+test "a hint starts from a stall that the freeze can rescue" with scenarios {
+  with_tool(() => {
+    expect_last_lines("11 AAA CCCCCC --hint 3 --out page.svg", 0, [
+      "Stalled after 9 moves: A landed, B 17, C 17, updraft 19. Only the freeze is left.",
+      "Hint: it can be won from here in 14 moves.",
+      "Next: B+C.",
+      "Freeze B at 17 to C at 17.",
+    ])
+  })
+}
+
+test "a hint for a lost game comes before the solver's route, which is still from the deal"
+    with scenarios {
+  with_tool(() => {
+    expect_last_lines("11 A B+C AA --hint 4 --solve --out page.svg", 0, [
+      "Stalled for good after 4 moves: A landed, B 45, updraft 8.",
+      "Hint: move 2 lost it. Keep A, and it can be won from there in 15 moves.",
+      "Next: A.",
+      "Freeze B at 17 to C at 7.",
+      "Way home: AA CC B+C BBBBBBBBBB",
+      "Shortest win, 16 moves: AAA CC B+C BBBBBBBBBB",
+    ])
+  })
+}
+
+test "a game that was lost at once is started again" with scenarios {
+  with_tool(() => {
+    expect_last_lines("11 B+C --hint 2 --out page.svg", 0, [
+      "After 1 move: A 8, B 45, updraft 1.",
+      "Hint: move 1 lost it. Start again, and it can be won from there in 16 moves.",
+      "Next: A.",
+    ])
+  })
+}
+
+test "a hint writes a kept freeze with its earlier letter first" with scenarios {
+  with_tool(() => {
+    expect_last_lines("6 B d+b B AA BBB CCC --hint 4 --out page.svg", 0, [
+      "After 11 moves: A 17, B 29, C 34, updraft 15.",
+      "Hint: move 11 lost it. Keep B B+D B AA BBB CC, and it can be won from there in 44 moves.",
+      "Next: A.",
+      "The freeze is spent.",
+      "Way home: AAAAAAAAAAAA CCCCCCCCC BBBBBBBBBBBBBBBBBB CCCCC",
+    ])
+  })
+}
+
+test "after a refusal, the hint is for the moves that were accepted" with scenarios {
+  with_tool(() => {
+    expect_last_lines("9 CA --hint 4 --out page.svg", 1, [
+      "Move 2 (A) is refused: the climb costs 35, and the updraft has 19.",
+      "Hint: it can be won from here in 27 moves.",
+      "Next: C.",
+      "Freeze B at 37 to C at 11.",
+      "Way home: CCC B+C B AAAAAAAAAAAA BBBBBBBBBB",
+    ])
+  })
+}
+
+test "a won game gets one line at any level" with scenarios {
+  with_tool(() => {
+    expect_last_lines("258 DBDAAABADBDBBBBAACCBBACBCBCBDD C+D CCCCCC --hint 4 --out page.svg", 0, [
+      "All landed in 37 moves.",
+      "Hint: you won in 37 moves, and the shortest win takes 30.",
+    ])
+  })
+}
+
+test "a hint says 1 move for one" with scenarios {
+  with_tool(() => {
+    expect_last_lines("11 AAA CC C+B BBBBBBBBB --hint 4", 0, [
+      "Hint: it can be won from here in 1 move.",
+      "Next: B.",
+      "The freeze is spent.",
+      "Way home: B",
+    ])
+  })
+}
+
+test "a missing or other level exits with 2, and writes no page" with scenarios {
+  with_tool(() => {
+    level = each("", "0", "5", "-1", "two", "1.5", "A", "--solve")
+    result = run_command("11 {each("", "--out page.svg")} --hint {level}")
+    expect result.exit_code == 2 and result.stdout == "" and not result.stderr.contains("Storm")
+    expect read_file("page.svg") is none
+  })
+}

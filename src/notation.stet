@@ -40,6 +40,14 @@ pub fn write_move(move: Move) -> Text {
   }
 }
 
+// A freeze does the same in either order. The solver's has its earlier letter first.
+pub fn in_letter_order(move: Move) -> Move {
+  match move {
+    :step(_) => move
+    :freeze(one, other) => :freeze(min(one, other), max(one, other))
+  }
+}
+
 // Writes a run of steps by one stone as one word, as in "AAA B A+C".
 pub fn write(moves: [Move]) -> Text {
   var text = ""

@@ -1,5 +1,6 @@
 // The plain statements about a game, which the page and the terminal share.
 import ./game { Game }
+import ./hint { Directions, Freeze, Hint, StoneAt }
 import ./notation { letter }
 import ./rules { Cloud, Move, climb_cost }
 
@@ -14,7 +15,7 @@ pub fn position(cloud: Cloud) -> Text {
   "{text}updraft {cloud.updraft}"
 }
 
-fn move_count(moves: [Move]) -> Text { moves.size.with_noun("move", "moves") }
+fn move_count(count: Size) -> Text { count.with_noun("move", "moves") }
 
 // How the game stands, if a move was made, and then why one was refused, if it was.
 pub fn report(game: Game) -> List<Text> {
@@ -25,7 +26,7 @@ pub fn report(game: Game) -> List<Text> {
 }
 
 fn outcome(game: Game) -> Text {
-  count = move_count(game.moves)
+  count = move_count(game.moves.size)
   now = position(game.end())
   match game.outcome() {
     :won => "All landed in {count}."
@@ -54,5 +55,39 @@ fn refusal(game: Game) -> Text? {
 }
 
 pub fn solution(route: [Move]) -> Text {
-  "Shortest win, {move_count(route)}: {notation.write(route)}"
+  "Shortest win, {move_count(route.size)}: {notation.write(route)}"
 }
+
+// A line for each thing that the hint holds.
+pub fn hint_lines(played: Game, given: Hint) -> List<Text> {
+  match given {
+    :won(shortest) => [
+      "Hint: you won in {move_count(played.moves.size)}, and the shortest win takes {shortest}.",
+    ]
+    :directions(directions) => {
+      var lines: List<Text> = [starting_point(played, directions)]
+      if directions.next is some(move) { lines.push("Next: {notation.write_move(move)}.") }
+      if directions.freeze is some(freeze) { lines.push(freeze_line(freeze)) }
+      if directions.way_home is some(way) { lines.push("Way home: {notation.write(way.moves)}") }
+      lines
+    }
+  }
+}
+
+fn starting_point(played: Game, directions: Directions) -> Text {
+  count = move_count(directions.moves_left)
+  if directions.kept == played.moves.size { return "Hint: it can be won from here in {count}." }
+
+  kept = played.moves[..directions.kept].map(move => notation.in_letter_order(move))
+  advice = if kept.is_empty() { "Start again" } else { "Keep {notation.write(kept)}" }
+  "Hint: move {kept.size + 1} lost it. {advice}, and it can be won from there in {count}."
+}
+
+fn freeze_line(freeze: Freeze) -> Text {
+  match freeze {
+    :spent => "The freeze is spent."
+    :ahead(one, other) => "Freeze {stone_at(one)} to {stone_at(other)}."
+  }
+}
+
+fn stone_at(at: StoneAt) -> Text { "{letter(at.stone)} at {at.height}" }
