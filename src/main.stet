@@ -56,7 +56,7 @@ fn main() -> u8 {
   played = game.play(dealt.start, moves)
   hinted = if options.hint is some(level) { hint.give(played, level) } else { none }
   solved = if options.solve { dealt.solved() } else { none }
-  svg = page.draw(page.Notes { seed: options.seed, played, solved }).xml()
+  svg = page.draw(page.Notes { seed: options.seed, played, hinted, solved }).xml()
   io.save_or_print(options.out?.path(), add => add(svg)) catch e {
     return io.report(3, "hailstone: the page wasn't written: {e}")
   }

@@ -2,6 +2,7 @@
 import markup
 import ./game { Game }
 import ./graph
+import ./hint { Hint }
 import ./paper
 import ./pen { Point }
 import ./remarks
@@ -9,8 +10,8 @@ import ./rules { Cloud }
 import ./sketch
 import ./words
 
-// `solved` is the solver's game, which is none unless the player asked for it.
-pub data Notes { seed: Int, played: Game, solved: Game? }
+// `solved` is the solver's game. It and the hint are none unless the player asked for them.
+pub data Notes { seed: Int, played: Game, hinted: Hint?, solved: Game? }
 
 const method = [
   "Pick a stone. If it is even, it falls to half its height and gives the difference to the updraft.",
@@ -45,6 +46,11 @@ pub fn draw(notes: Notes) -> Html {
     marks.push(section("Observations", notes.played, report, :pencil, edit top))
   }
 
+  if notes.hinted is some(given) {
+    top += paper.square
+    marks.push(paragraphs(words.hint_lines(notes.played, given), :red, edit top))
+  }
+
   if notes.solved is some(solved) {
     marks.push(margin_note(remarks.on_solution(notes.played, solved), top + 96, :red))
     marks.push(
@@ -57,10 +63,15 @@ pub fn draw(notes: Notes) -> Html {
 
 // A graph with a title above it and some lines below. Moves `top` down past them.
 fn section(title: Str, game: Game, lines: [Text], ink: pen.Ink, edit top: Int) -> Html {
-  var marks: List<Html> = [subheading(title, Point { x: paper.left, y: top + 24 }, ink)]
+  name = subheading(title, Point { x: paper.left, y: top + 24 }, ink)
   top += 36
-  marks.push(graph.draw(game, ink, edit top))
-  var at = Point { x: paper.left, y: top + 4 }
+  plot = graph.draw(game, ink, edit top)
+  "{name}{plot}{paragraphs(lines, ink, edit top)}"
+}
+
+// Wraps each line to the width of the page. Moves `top` down past them.
+fn paragraphs(lines: [Text], ink: pen.Ink, edit top: Int) -> Html {
+  var marks = List<Html>(), at = Point { x: paper.left, y: top + 4 }
   for line in lines {
     marks.push(pen.paragraph(line, edit at, 18, paper.right - paper.left, ink))
   }

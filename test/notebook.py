@@ -283,6 +283,7 @@ class Page:
         places = [(line.x, line.y) for line in self.writing]
         places += [point for shape in self.shapes for point in shape.points]
         assert all(0 < x < width and 0 < y < height for x, y in places), "a mark is off the sheet"
+        assert all(line.box.right < width for line in self.writing), "a line runs off the sheet"
         for one, other in itertools.combinations(self.writing, 2):
             assert not one.box.overlaps(other.box), ("writing is written over", one, other)
 
@@ -302,6 +303,11 @@ class Page:
         """The shapes that were drawn before the patch that a line is written on, if it has one."""
         counts = [count for patch, count in self.patches if patch.holds(line.box)]
         return self.shapes[: max(counts, default=0)]
+
+    def marks(self, ink):
+        """All the writing and all the shapes in one ink."""
+        writing = [line for line in self.writing if line.ink == ink]
+        return writing, [shape for shape in self.shapes if shape.style.split()[0] == ink]
 
     def outlines(self, style):
         return [shape.points for shape in self.shapes if shape.style == style]

@@ -13,7 +13,7 @@ import subprocess
 from concurrent.futures import ProcessPoolExecutor
 from pathlib import Path
 
-from notebook import COLUMNS, Box, Page, encloses, middle
+from notebook import COLUMNS, MARGIN, Box, Page, encloses, middle
 
 LETTERS = "ABCD"
 WIDE_COLUMNS = 15  # A graph of no more moves than this has columns twice as wide.
@@ -71,6 +71,7 @@ ASIDES = {
 }
 
 
+@functools.lru_cache(4)
 def run(*arguments):
     """Returns the exit code, the page, and the lines that went to the terminal."""
     done = subprocess.run([os.environ["PROGRAM"], *map(str, arguments)], capture_output=True)
@@ -158,6 +159,10 @@ class Game:
     def fatal_move(self):
         """The number of the first move after which no win was left, or None."""
         return next((turn for turn, state in enumerate(self.states) if not can_be_won(state)), None)
+
+    def kept(self):
+        """How many of the moves come before a hint's start."""
+        return self.fatal_move() - 1 if self.fatal_move() else len(self.moves)
 
     def extra_moves(self):
         return len(self.moves) - fewest_moves(self.start)
@@ -403,6 +408,65 @@ def check_game(seed, game, inked):
     assert all("red" not in shape.style for shape in page.shapes)
 
 
+def way_home(state):
+    """The first of the shortest wins. As strings, moves sort in the ticket's order."""
+    if is_won(state):
+        return []
+    choices = legal_moves(state)
+    move = min(choices, key=lambda move: (fewest_moves(choices[move]), move))
+    return [move, *way_home(choices[move])]
+
+
+def spelled(moves):
+    """A run of steps by one stone is one word."""
+    return " ".join("".join(run) for _, run in itertools.groupby(moves))
+
+
+def hint_lines(game):
+    """All the lines of a hint, of which each level gives one more."""
+    if is_won(game.end):
+        count, fewest = count_moves(len(game.moves)), fewest_moves(game.start)
+        return [f"Hint: you won in {count}, and the shortest win takes {fewest}."]
+
+    kept = game.kept()
+    start = game.states[kept]
+    home = Game(start, way_home(start))
+    count = count_moves(len(home.moves))
+    first = f"Hint: it can be won from here in {count}."
+    if fatal := game.fatal_move():
+        advice = f"Keep {spelled(game.moves[:kept])}" if kept else "Start again"
+        first = f"Hint: move {fatal} lost it. {advice}, and it can be won from there in {count}."
+    freeze = "The freeze is spent."
+    if not any("+" in move for move in game.moves[:kept]):
+        [(state, move)] = [turn for turn in zip(home.states, home.moves) if "+" in turn[1]]
+        freeze = "Freeze {} to {}.".format(*(f"{s} at {aloft(state)[s]}" for s in move.split("+")))
+    return [first, f"Next: {home.moves[0]}.", freeze, f"Way home: {spelled(home.moves)}"]
+
+
+def check_hinted_game(seed, game, level, *options):
+    """A hint adds what its level gives, in red, and leaves the rest of the page as it was."""
+    plain_code, plain, plain_terminal = run(seed, *game.typed, *options)
+    code, page, terminal = run(seed, *game.typed, *options, "--hint", level)
+    lines = hint_lines(game)[:level]
+    solution = [line for line in plain_terminal if line.startswith("Shortest win")]
+    assert code == plain_code
+    assert terminal == plain_terminal[: len(plain_terminal) - len(solution)] + lines + solution
+
+    strips, plain_strips = page.strips(), plain.strips()
+    assert [strip.ink for strip in strips] == [strip.ink for strip in plain_strips]
+    red_words = lines + plain.outside(plain_strips, "red")
+    assert " ".join(page.outside(strips, "red")) == " ".join(red_words)
+    assert page.margin("red") == plain.margin("red")
+    assert inked_words(page, strips) == inked_words(plain, plain_strips)
+    assert page.marks("pencil") == plain.marks("pencil")
+    penciled = [line.y for line in page.writing if line.ink == "pencil" and line.x > MARGIN]
+    assert all(line.y > max(penciled, default=0) for line in page.writing if line.ink == "red")
+    if solution:
+        check_graph(strips[-1:], Game(game.start, way_home(game.start)))
+    else:
+        assert not page.marks("red")[1]
+
+
 def verdict(game):
     if not game.moves:
         return "There is no shorter way. I have looked."
@@ -468,6 +532,7 @@ def check_deal(seed):
     check_storm_remark(page, start)
 
     route = parse(page.written(r"Shortest win, \d+ moves: (.*)")[1])
+    assert route == way_home(start)
     states = states_of(start, route)
     assert 12 <= len(route) == fewest_moves(start) <= 30 and is_won(states[-1])
     assert any(aloft(state).get(move, 0) % 2 for state, move in zip(states, route)), "no climb"
@@ -496,6 +561,9 @@ def check_storm(seed):
             check_game(seed, game, inked)
             if seed in MUCH_PLAYED:
                 check_solved_game(seed, game, route)
+                check_hinted_game(seed, game, rng.randint(1, 3), *rng.choice([[], ["--solve"]]))
+            if seed in MUCH_PLAYED or seed in dict(RARE_GAMES):
+                check_hinted_game(seed, game, 4, *rng.choice([[], ["--solve"]]))
             met |= game.situations()
     except Exception as error:
         raise AssertionError(f"in storm {seed}, with the moves '{' '.join(typed)}'") from error
