@@ -32,8 +32,9 @@ fn rise(height: Int) -> Int {
   pen.pixels(F64(height).log2() * F64(doubling_height))
 }
 
-// Draws the graph below `top`, and moves that down past it.
-pub fn draw(game: Game, ink: Ink, edit top: Int) -> Html {
+// Draws the graph below `top`, and moves that down past it. Its moves are numbered on from
+// `moves_before`.
+pub fn draw(game: Game, ink: Ink, edit top: Int, moves_before: Size = 0) -> Html {
   // A game that would fill no more than half of a strip is spread out.
   turn_width = if game.moves.size <= turns_across / 2 { 2 * narrow_turn } else { narrow_turn }
   var marks = List<Html>()
@@ -57,7 +58,7 @@ pub fn draw(game: Game, ink: Ink, edit top: Int) -> Html {
     for ring in rings { marks.push(outline(strip, ring, edit room)) }
     marks.append(labels)
     for ring in rings { marks.push(caption(strip, ring, edit room)) }
-    marks.push(ledger(strip, game, last))
+    marks.push(ledger(strip, game, last, moves_before))
     top = ground + 7 * paper.square
   }
 
@@ -101,13 +102,14 @@ fn axes(strip: Strip, total: Int, edit room: Room) -> Html {
 
 // Names the stones where their lines begin. Names keep clear of each other, and of a ring there.
 fn stone_names(strip: Strip, cloud: Cloud, rings: [Ring], edit room: Room) -> Html {
-  gap = if rings.any(ring => ring.low.x == axis) { 22 } else { 8 }
+  var right = axis - 8
+  for ring in rings { right = min(right, ring.left() - 4) }
   var marks = List<Html>(), lowest_free = strip.ground
   for stone in lowest_first(cloud) {
     start = strip.point(strip.first, cloud.heights[stone])
     y = min(start.y + 5, lowest_free)
     name = "{notation.letter(stone)} {cloud.heights[stone]}"
-    marks.push(pen.write(name, Point { x: axis - gap, y }, 13, strip.ink, :right))
+    marks.push(pen.write(name, Point { x: right, y }, 13, strip.ink, :right))
     marks.push(dot(start, strip.ink, edit room))
     lowest_free = y - 14
   }
@@ -249,6 +251,12 @@ fn Ring.center(self) -> Point { Point { ..@high, y: (@high.y + @low.y) / 2 + 3 }
 // How far it reaches from its center, up and down.
 fn Ring.tall(self) -> F64 { F64(@low.y - @high.y) / 2.0 + 20.0 }
 
+// How far it reaches to each side.
+fn Ring.wide(self) -> F64 { 13.0 + @tall() / 6.0 }
+
+// The outline spirals out by as much as a tenth.
+fn Ring.left(self) -> Int { @center().x - pen.pixels(1.1 * @wide()) }
+
 fn Strip.ring(self, turn: Size, heights: [Size], caption: Str) -> Ring {
   high = @point(turn, heights.max() else panic("a ring is around some stones"))
   low = @point(turn, heights.min() else panic("a ring is around some stones"))
@@ -274,8 +282,7 @@ fn stalls(strip: Strip, game: Game, last: Size) -> List<Ring> {
 
 // A loop that overshoots its start, as a hand's does.
 fn outline(strip: Strip, ring: Ring, edit room: Room) -> Html {
-  (center, tall) = (ring.center(), ring.tall())
-  wide = 13.0 + tall / 6.0
+  (center, tall, wide) = (ring.center(), ring.tall(), ring.wide())
   var path = "", previous: Point? = none
   for index in 0..=44 {
     angle = tau * (F64(index) / 38.0 - 0.35)
@@ -303,7 +310,7 @@ fn caption(strip: Strip, ring: Ring, edit room: Room) -> Html {
 
 // Three rows below the ground: the number of the move that reached each turn, that move, and what
 // the updraft then had.
-fn ledger(strip: Strip, game: Game, last: Size) -> Html {
+fn ledger(strip: Strip, game: Game, last: Size, moves_before: Size) -> Html {
   number_row = strip.ground + 16
   move_row = strip.ground + 34
   updraft_row = strip.ground + 52
@@ -318,7 +325,8 @@ fn ledger(strip: Strip, game: Game, last: Size) -> Html {
     updraft = game.clouds[turn].updraft
     marks.push(pen.write("{updraft}", Point { x, y: updraft_row }, 11, strip.ink, :middle))
     if turn > strip.first {
-      marks.push(pen.write("{turn}", Point { x, y: number_row }, 10, strip.ink, :middle))
+      number = "{moves_before + turn}"
+      marks.push(pen.write(number, Point { x, y: number_row }, 10, strip.ink, :middle))
       move = notation.write_move(game.moves[turn - 1])
       marks.push(pen.write(move, Point { x, y: move_row }, 13, strip.ink, :middle))
     }

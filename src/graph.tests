@@ -220,6 +220,10 @@ test "a stone's name isn't struck through by a ring" {
   expect crossed(plotted(Cloud([8, 17, 28], 1), "B"), "stall") == []
 }
 
+test "names step back from a tall ring, as when the way home starts in a stall" {
+  expect crossed(plotted(Cloud([5, 17, 59], 2), "A+C"), "stall") == []
+}
+
 type StartingHeight = Int where 3 <= it <= 60
 type StartingUpdraft = Int where 0 <= it <= 20
 

@@ -191,3 +191,22 @@ test "a missing or other level exits with 2, and writes no page" with scenarios 
     expect read_file("page.svg") is none
   })
 }
+
+test "a hint is on the page in red, and only level 4 draws the way home" with scenarios {
+  with_tool(() => {
+    level = each(1..=4)
+    svg = run_command("11 AAA CC --hint {level}").stdout
+    for index, words in [
+      "Hint: it can",
+      "Next: B+C.",
+      "Freeze B at 17 to C at 7.",
+      "Way home: B+C",
+    ] {
+      expect svg.contains("class='red hand' role='img' aria-label='{words}") == (index < level)
+    }
+
+    // It has 11 moves, and a freeze has two lines.
+    expect svg.contains("aria-label='The way home'") == (level == 4)
+    expect svg.count("<path class='red firm'") == if level == 4 { 12 } else { 0 }
+  })
+}

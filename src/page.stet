@@ -49,6 +49,9 @@ pub fn draw(notes: Notes) -> Html {
   if notes.hinted is some(given) {
     top += paper.square
     marks.push(paragraphs(words.hint_lines(notes.played, given), :red, edit top))
+    if given is :directions(directions) and directions.way_home is some(way) {
+      marks.push(section("The way home", way, [], :red, edit top, moves_before: directions.kept))
+    }
   }
 
   if notes.solved is some(solved) {
@@ -62,10 +65,17 @@ pub fn draw(notes: Notes) -> Html {
 }
 
 // A graph with a title above it and some lines below. Moves `top` down past them.
-fn section(title: Str, game: Game, lines: [Text], ink: pen.Ink, edit top: Int) -> Html {
+fn section(
+  title: Str,
+  game: Game,
+  lines: [Text],
+  ink: pen.Ink,
+  edit top: Int,
+  moves_before: Size = 0,
+) -> Html {
   name = subheading(title, Point { x: paper.left, y: top + 24 }, ink)
   top += 36
-  plot = graph.draw(game, ink, edit top)
+  plot = graph.draw(game, ink, edit top, moves_before)
   "{name}{plot}{paragraphs(lines, ink, edit top)}"
 }
 

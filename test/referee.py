@@ -45,6 +45,8 @@ RARE_GAMES = [
     (42, "BBCCBCCCBCCBCBCCCBBBBAABBBBBB"),
     # Three letters want the same place, at the far edge.
     (155, "DACCCDADCDDADCAB"),
+    # Its way home takes 44 moves.
+    (6, "B B+D B AA BBB CCC"),
 ]
 
 # The blue ink that says nothing about a storm. It's spelled out so that no hint can pass as it.
@@ -184,6 +186,11 @@ class Game:
             found.add("won in " + {0: "the fewest"}.get(self.extra_moves(), "more"))
         elif self.moves:
             found.add("winnable" + " in a stall" * is_stalled(self.end))
+        if not is_won(self.end):
+            home = self.states[self.kept()]
+            found.add(f"home {place(fewest_moves(home))}")
+            found.add("home " + ("with ice" if home[2] else "without ice"))
+            found |= {"home from a stall"} if is_stalled(home) else set()
         if self.moves and not self.refused and legal_moves(self.end) and not is_stalled(self.end):
             ice = "with ice" if self.end[2] else "without ice"
             found.add(f"doomed {ice}" if fatal else f"alive {ice}")
@@ -314,17 +321,17 @@ def check_rings(strip, rings):
         assert is_below or not has_room_below(strip, x, bottom, alike[0]), rings
 
 
-def check_graph(strips, game):
+def check_graph(strips, game, moves_before=0):
     assert len(strips) == max(math.ceil(len(game.moves) / COLUMNS), 1)
     rings = game.rings()
     for number, strip in enumerate(strips):
         first = number * COLUMNS
         moves = game.moves[first : first + COLUMNS]
         states = game.states[first : first + COLUMNS + 1]
-        assert strip.total == sum(game.start[0]) + game.start[1]
+        assert strip.total == sum(filter(None, game.start[0])) + game.start[1]
         assert not moves or strip.spread == (2 if len(game.moves) <= WIDE_COLUMNS else 1)
         assert strip.moves == list(enumerate(moves, 1))
-        assert strip.numbers == [(column, str(first + column)) for column, _ in strip.moves]
+        assert strip.numbers == [(at, str(moves_before + first + at)) for at, _ in strip.moves]
         assert strip.updrafts == list(enumerate(str(state[1]) for state in states))
         check_names(strip, states[0])
         is_last = strip is strips[-1]
@@ -453,7 +460,18 @@ def check_hinted_game(seed, game, level, *options):
     assert terminal == plain_terminal[: len(plain_terminal) - len(solution)] + lines + solution
 
     strips, plain_strips = page.strips(), plain.strips()
-    assert [strip.ink for strip in strips] == [strip.ink for strip in plain_strips]
+    red = [strip for strip in strips if strip.ink == "red"]
+    assert strips[len(strips) - len(red) :] == red
+    if solution:
+        check_graph([red.pop()], Game(game.start, way_home(game.start)))
+    if len(lines) == 4:
+        start = game.states[game.kept()]
+        check_graph(red, Game(start, way_home(start)), moves_before=game.kept())
+        lines.append("The way home")
+    else:
+        assert not red
+        assert len(page.marks("red")[1]) == len(plain.marks("red")[1])
+
     red_words = lines + plain.outside(plain_strips, "red")
     assert " ".join(page.outside(strips, "red")) == " ".join(red_words)
     assert page.margin("red") == plain.margin("red")
@@ -461,10 +479,6 @@ def check_hinted_game(seed, game, level, *options):
     assert page.marks("pencil") == plain.marks("pencil")
     penciled = [line.y for line in page.writing if line.ink == "pencil" and line.x > MARGIN]
     assert all(line.y > max(penciled, default=0) for line in page.writing if line.ink == "red")
-    if solution:
-        check_graph(strips[-1:], Game(game.start, way_home(game.start)))
-    else:
-        assert not page.marks("red")[1]
 
 
 def verdict(game):
@@ -585,6 +599,8 @@ SITUATIONS = {
     *("refused move", "refused climb in a stall"),
     *("lost by a freeze", "lost by a step", "lost at once", "just lost", "lost earlier"),
     *("winnable", "winnable in a stall", "won in the fewest", "won in more"),
+    *("home at move 15", "home at move 16", "home in strip 2"),
+    *("home with ice", "home without ice", "home from a stall"),
     *("doomed with ice", "doomed without ice", "alive with ice", "alive without ice"),
 }
 
