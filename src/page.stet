@@ -22,10 +22,13 @@ const method = [
 ]
 
 pub fn draw(notes: Notes) -> Html {
-  // What's drawn in red is a shortest win of the player's own storm.
+  // The solver's route is a shortest win of the player's own storm.
   proved require if notes.solved is some(solved) {
     solved.start() == notes.played.start() and solved.is_shortest_win()
   }
+
+  // The hint is true of the game that's drawn above it.
+  proved require if notes.hinted is some(given) { given.is_true_of(notes.played) }
 
   start = notes.played.start()
   var marks: List<Html> = [

@@ -193,3 +193,20 @@ pub spec fn Cloud.is_won_by(self, route: [Move]) -> Bool {
 pub spec fn Cloud.can_be_won(self) -> Bool {
   any route: List<Move> { @is_won_by(route) }
 }
+
+// Whether some route wins in this many moves, and none in fewer.
+pub spec fn Cloud.is_won_in(self, fewest: Int) -> Bool {
+  (any route: List<Move> { @is_won_by(route) and route.size == fewest })
+    and every route: List<Move> {
+      if @is_won_by(route) { route.size >= fewest }
+    }
+}
+
+// A route can be read from its first move, as well as from its last.
+pub proof fn first_move_then_rest(start: Cloud, route: [Move]) {
+  require route.size > 0
+  claim start.after_route(route)
+    == if start.after(route[0]) is some(next) { next.after_route(route[1..]) } else { none }
+
+  if route.size > 1 { first_move_then_rest(start, route[..route.size - 1]) }
+}

@@ -14,17 +14,8 @@ proof fn opening_loses(start: Cloud, route: List<Move>) {
 
   claim not start.is_won_by(route)
 
-  first_move_then_rest(start, route)
+  rules.first_move_then_rest(start, route)
   if route[0] is :freeze(one, other) and start.after(route[0]) is some(next) {
     prove is_dead_end(start, :freeze(max(one, other), min(one, other)))
   }
-}
-
-// A route can be read from its first move, as well as from its last.
-proof fn first_move_then_rest(start: Cloud, route: [Move]) {
-  require route.size > 0
-  claim start.after_route(route)
-    == if start.after(route[0]) is some(next) { next.after_route(route[1..]) } else { none }
-
-  if route.size > 1 { first_move_then_rest(start, route[..route.size - 1]) }
 }
