@@ -6,16 +6,12 @@ proof fn first_move_gains_one(start: Cloud, best: [Move]) {
   require not start.is_won(), start.is_won_by(best), start.is_won_in(best.size)
   claim best.size > 0 and start.after(best[0]) is some(then) and then.is_won_in(best.size - 1)
 
-  rules.first_move_then_rest(start, best)
   if start.after(best[0]) is some(then) {
-    prove then.is_won_by(best[1..])
     prove every route: List<Move> {
       if then.is_won_by(route) { route.size >= best.size - 1 }
     } by {
       longer = [best[0]] + route
       rules.first_move_then_rest(start, longer)
-      prove longer[1..] == route
-      prove start.is_won_by(longer) == then.is_won_by(route)
     }
   }
 }
@@ -29,13 +25,4 @@ proof fn counts_from_the_end(hint: Hint, played: Game, fewest: Int) {
   }
 
   prove played.end().is_won_by(List<Move>()) == played.end().is_won()
-  prove played.end().can_be_won()
-
-  if hint is :directions(given) {
-    prove if given.kept < played.moves.size {
-      played.clouds[given.kept + 1..][played.moves.size - given.kept - 1] == played.end()
-    }
-
-    prove given.kept == played.moves.size
-  }
 }
