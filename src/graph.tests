@@ -221,7 +221,9 @@ test "a stone's name isn't struck through by a ring" {
 }
 
 test "names step back from a tall ring, as when the way home starts in a stall" {
-  expect crossed(plotted(Cloud([5, 17, 59], 2), "A+C"), "stall") == []
+  svg = plotted(Cloud([5, 17, 59], 2), "A+C")
+  name = writing(svg).first_where(line => line.text == "B 17") else panic("each stone is named")
+  expect inked_points(svg, "stall").all(((x, _)) => name.right < x)
 }
 
 type StartingHeight = Int where 3 <= it <= 60

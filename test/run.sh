@@ -29,3 +29,7 @@ cmp before.svg page.svg
 many=$(head -c 100000 /dev/zero | tr '\0' a)
 expect_exit 1 11 "$many" "$many" "$many" "$many" "$many"
 grep -qF 'Move 4 (A) is refused: A has landed.' out
+
+# So they are with a hint, which is for the three that were accepted.
+expect_exit 1 11 "$many" "$many" "$many" "$many" "$many" --hint 4 --solve
+grep -qF 'Way home: CC B+C BBBBBBBBBB' out
