@@ -54,8 +54,8 @@ None.
 - The player's graph comes first, then the way home, then the solver's. With no moves, the player's
   is blank, or left out if the solver's is shown.
 - Every graph numbers its moves. The way home's numbers go on from the moves that are kept.
-- Where the player's graph ends, each aloft stone has its letter by its dot. With no moves, the names
-  at the start do that job.
+- Where the player's graph ends, each aloft stone has its letter by its dot. Crowded letters are
+  stacked in the order of their heights. With no moves, the names at the start do that job.
 - Every stall is circled, and so is a climb that the player asked for and the updraft couldn't pay.
 - A turn has at most one ring. A climb that's refused in a stall gets just the stall's, and a turn
   that two strips share is circled in the first.

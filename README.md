@@ -1,8 +1,8 @@
 # The Hailstone Notebook
 
 A solitaire of numbered hailstones that share one updraft. Give it a seed, and it writes up a storm
-as a page of laboratory notes, in SVG. Add your moves, and it pencils their zigzags. Ask the solver,
-and a shortest win appears in red.
+as a page of laboratory notes, in SVG. Add your moves, and it pencils their zigzags. Ask for a hint,
+or ask the solver for a shortest win, and it appears in red.
 
 ## The game
 On each turn, pick a stone. An even one falls to half its height, and gives the difference to the
@@ -16,11 +16,20 @@ adding their heights.
     tmp/main 11 --out page.svg                     # deal storm 11: A 8, B 17, C 28, updraft 1
     tmp/main 11 AAA CC --out page.svg              # move A three times, and then C twice
     tmp/main 11 AAA CCCCCC --out page.svg          # this stalls, and the stall is circled
+    tmp/main 11 AAA CCCCCC --hint 2 --out page.svg # can it still be won, and what's the next move?
     tmp/main 11 A B+C AA --solve --out page.svg    # freeze B to C, lose, and learn where
 
 The seed is any signed 64-bit integer. A letter moves that stone, and `B+C` freezes two, which go on
 under the earlier letter. Capitals, spaces and commas make no difference. Without `--out`, the page
 is printed. How the game stands goes to standard error, so you can play in the terminal too.
+
+`--hint LEVEL` helps from where you stand or, if your game is lost, from just before the move that
+lost it. Each level adds a line, in the terminal and on the page:
+
+1. whether it can be won, and in how many moves
+2. the next move
+3. which two stones to freeze, and at what heights
+4. the whole way home, which is also drawn as a graph
 
 It exits with 1 if a move was refused (the page then shows the game up to that move, and why), with
 2 if the command line can't be read, and with 3 if the page can't be written.
@@ -42,10 +51,19 @@ It exits with 1 if a move was refused (the page then shows the game up to that m
 - The verdict behind the red remark is right. If it says that you can still win, some route wins
   from where you stand. If it blames a move, you could have won just before that move, and at no
   turn since. If you won, it counts your extra moves exactly. (src/verdict.stet)
-- Without `--solve`, the solver runs only to deal the puzzle, and nothing asks the puzzle for its
-  solution, so no remark in any ink, and no line in the terminal, can draw on either. This relies on
-  `Puzzle.solved` being the only way that src/puzzle.stet gives out its private solution, and it
-  wouldn't notice a hint that was worked out without the solver. (src/main.stet)
+- A hint is true of the game on the page. It starts at the last turn that could be won, some route
+  wins from there in the number of moves that it gives, and none in fewer. If you play its next move
+  from there, the next hint counts one fewer, and the last move wins. The way home is such a route,
+  and the next move and the freeze at every level are that route's. If you won, it has the right
+  length for the shortest win. (src/hint.stet, src/page.stet)
+- A hint holds the next move only from level 2, the freeze from level 3, and the way home at level 4.
+  One is worked out only with `--hint`, only once, and at the level that you asked for.
+  (src/hint.stet, src/main.stet)
+- Without `--solve`, the solver runs only to deal the puzzle and to work out that hint, and nothing
+  asks the puzzle for its solution, so no remark in any ink, and no line in the terminal, can draw
+  on any more. This relies on `Puzzle.solved` being the only way that src/puzzle.stet gives out its
+  private solution, and it wouldn't notice advice that was worked out without the solver.
+  (src/main.stet)
 
 The proofs stop at those values, before they're put into words or drawn. They're about calls that
 return, so they don't say that the program finishes, or that it never panics.
@@ -53,7 +71,8 @@ return, so they don't say that the program finishes, or that it never panics.
 ## What's only tested
 - That dealing and solving finish. Of 20,000 seeds, half took under 5 ms, and the slowest took a
   second and a half.
-- That a seed keeps its puzzle. test/deals.txt pins 39 of them.
+- That a seed keeps its puzzle. test/deals.txt pins 40 of them.
+- That among equally short ways home, a hint takes the first.
 - Reading and writing moves, and that the moves you typed are played on the storm that your seed
   dealt.
 - All of the wording and the drawing.
@@ -61,14 +80,21 @@ return, so they don't say that the program finishes, or that it never panics.
 test/referee.py has a second version of the game, with its own solver. It reads the built program's
 pages as a player would, by test/notebook.py, and checks:
 - each stone's letter and height in the picture of the cloud, and the updraft
-- every line, dot, name and height in every strip of a graph, and the rows of moves and updraft
-- that each ring is at the right turn and around the right stones
+- every line, dot, name and height in every strip of a graph, the width of its columns, and the rows
+  of numbers, moves and updraft
+- that heights read from left to right, and that each aloft stone has its letter where a game ends
+- that each ring is at the right turn and around the right stones, with its caption below it unless
+  that place is taken
 - the report, and the remarks on the storm, on your game and on whether it could be won
-- that without `--solve` there's no red, and no word in any ink beyond those that it expects
+- each level's lines, and the way home, and that a hint adds nothing else to the page or the terminal
+- that with neither `--hint` nor `--solve` there's no red, and no word in any ink beyond those that
+  it expects
 - that no writing is written over or rubbed out, and that no zigzag, dot or ring runs through a
-  stone's name, a height or a caption
+  stone's name or letter, a height or a caption
 
 It fails unless its games met the rare cases, such as a stall where two strips meet.
 
 No test judges how a page looks: whether a letter's strokes resemble that letter, or whether it's
-plain which stone a label belongs to where they're crowded.
+plain which stone a label belongs to where they're crowded. In about one random game in a
+thousand, crowding puts a height or a caption further from its mark than the referee allows in the
+games that it plays.
