@@ -1,7 +1,11 @@
 # Notes
 
 ## Open questions
-None.
+- Should `--updraft` play a storm that can't be won, or that needs no freeze? The ticket allows 0 to
+  40, but storm 30 can't be won with 8 or less, and storm 11 needs no freeze with 7 or more. SPEC.md
+  and rules 3 and 4 forbid offering either, and the ticket doesn't lift them, so for now such an
+  updraft is refused. To allow them, the hints, the solver's line, the margin and the method's "This
+  storm needs it" would all need new words.
 
 ## Rules that must always hold
 1. A stone moves only as the rules say: an even one halves, an odd one goes to triple plus one if the
@@ -19,6 +23,7 @@ None.
    game, I could have won before that move, and not after it.
 9. A hint is true. If I go to its start and keep playing its next move, I win in exactly the number
    of moves that it gave, and nothing wins from there in fewer.
+10. With `--updraft N`, I play the seed's own stones, and start with exactly N.
 
 ## Other rules
 ### The game
@@ -26,12 +31,23 @@ None.
 - The freeze is a move. It takes a turn, and counts as one in the length of a route.
 - A cloud is stalled when some stone is aloft, and none can fall or rise. An unspent freeze may still
   rescue it.
-- A storm has three or four stones, at different heights from 3 to 60, and an updraft of 0 to 20.
-- Its shortest win takes 12 to 30 moves, and the solver's route has a climb. Freezing on the first
-  move never wins.
-- The solver's route starts from the puzzle as it was dealt, whatever the player has done.
+- A storm is dealt with three or four stones, at different heights from 3 to 60, and an updraft of 0
+  to 20.
+- As it's dealt, its shortest win takes 12 to 30 moves, and the solver's route has a climb. Freezing
+  on the first move never wins. None of that need hold with a chosen updraft.
+- The solver's route is from the storm's start, whatever the player has done.
 - Only with `--solve` does the margin say whether the player's game can still be won, which move lost
   it, or how much longer it was than the shortest.
+
+### A chosen updraft
+- `--updraft` takes a whole number from 0 to 40. The moves, the total, the picture, the graphs, the
+  remarks, the hints and the solver all go by it.
+- One that's missing or can't be used exits with 2, says why, and writes no page. That includes one
+  with which the storm can't be won, or can be won without its freeze.
+- When it differs from the dealt one, the terminal's first line has "(dealt with updraft 5)" after
+  the storm's number, and the page has those words in blue, below the number. When it's the same,
+  the option changes nothing.
+- A storm may then be stalled from the start. That stall is circled too, even with no moves.
 
 ### Hints
 - `--hint` takes a level from 1 to 4. A missing or other level exits with 2, and writes no page.
