@@ -28,11 +28,21 @@ pub type Puzzle { pub readonly start: Cloud, solution: List<Move> }
     }
   }
 
-// Returns none if the cloud can't be won, or doesn't need its freeze.
-pub fn Puzzle.of(take start: Cloud) -> Puzzle? {
-  if solver.can_win_without_freeze(start) { return none }
-  solution = try solver.solve(start)
+// Why a cloud isn't a puzzle.
+pub type Flaw = cannot_be_won | needs_no_freeze
+
+pub fn Puzzle.of(take start: Cloud) -> Puzzle {
+  if solver.can_win_without_freeze(start) { fail Flaw.needs_no_freeze }
+  solution = solver.solve(start) else fail Flaw.cannot_be_won
   Puzzle { start, solution }
+}
+
+// What a player may choose, which is more than is ever dealt.
+pub type Updraft = Int where 0 <= it <= 40
+
+// The same stones with another updraft. It has to be a puzzle still, but needn't be worth dealing.
+pub fn Puzzle.with_updraft(self, updraft: Updraft) -> Puzzle {
+  Puzzle.of(Cloud(@start.heights, updraft))
 }
 
 pub fn Puzzle.solved(self) -> Game {
@@ -56,7 +66,7 @@ pub fn deal(seed: Int) -> Puzzle uses nothing {
   var rng = random.new(seed)
   stones: Size = 3 + rng.below(2)
   loop {
-    puzzle = Puzzle.of(draw_cloud(edit rng, stones)) else continue
+    puzzle = Puzzle.of(draw_cloud(edit rng, stones)) catch _ { continue }
     if puzzle.is_worth_playing() { return puzzle }
   }
 }
