@@ -1,4 +1,4 @@
-// hailstone SEED [MOVES...] [--hint LEVEL] [--solve] [--out FILE]
+// hailstone SEED [MOVES...] [--updraft N] [--hint LEVEL] [--solve] [--out FILE]
 import cli
 import io
 import ./game
@@ -12,21 +12,36 @@ import ./words
 
 // Deals a storm of hailstones, plays your moves, and writes it up as an SVG page.
 data Options {
-  seed: Int,          // which storm to deal
+  seed: Int,  // which storm to deal
   moves: List<Text>,  // A moves stone A, and A+C freezes A and C together
+  updraft: puzzle.Updraft?,  // start with this updraft, in place of the dealt one
   hint: hint.Level?,  // 1 says if you can win, 2 adds the next move, 3 the freeze, 4 the way home
-  solve: Bool,        // add a shortest win, in red
-  out: cli.File?,     // save the page here, in place of printing it
+  solve: Bool,  // add a shortest win, in red
+  out: cli.File?,  // save the page here, in place of printing it
 }
 
 Options is cli.Cli {
-  seed as "SEED", moves as "MOVES", hint as "--hint LEVEL", solve as "-s --solve", out as "-o --out"
+  seed as "SEED",
+  moves as "MOVES",
+  updraft as "--updraft N",
+  hint as "--hint LEVEL",
+  solve as "-s --solve",
+  out as "-o --out"
 }
 
-// Nothing is given away unasked. Apart from dealing, there are three ways to learn what the solver
-// knows, whatever the ink and wherever the words would go. Two need --solve, and the third is a
-// hint of just the level that was asked for.
-claim never uses solver.search except [puzzle.deal, verdict.judge, hint.give]
+// Nothing is given away unasked. Apart from making the puzzle, with its dealt or its chosen
+// updraft, there are three ways to learn what the solver knows, whatever the ink and wherever the
+// words would go. Two need --solve, and the third is a hint of just the level that was asked for.
+claim never uses solver.search except [
+  puzzle.deal,
+  puzzle.Puzzle.with_updraft,
+  verdict.judge,
+  hint.give,
+]
+
+claim before puzzle.Puzzle.with_updraft(_, updraft) {
+  any cli.read<Options>(_, _, _, _, _) returned options { options.updraft == updraft }
+}
 
 claim before puzzle.Puzzle.solved(_) {
   any cli.read<Options>(_, _, _, _, _) returned options { options.solve }
@@ -41,6 +56,8 @@ claim before hint.give(_, level) {
 }
 
 fn main() -> u8 {
+  claim puzzle.Puzzle.with_updraft.calls.size <= 1
+
   // Hints from one turn after another would add up to the way home.
   claim hint.give.calls.size <= 1
 
@@ -52,16 +69,23 @@ fn main() -> u8 {
     }
   }
 
-  dealt = puzzle.deal(options.seed)
-  played = game.play(dealt.start, moves)
+  var storm = puzzle.deal(options.seed)
+  dealt_updraft = storm.start.updraft
+  if options.updraft is some(updraft) {
+    storm = storm.with_updraft(updraft) catch flaw {
+      return io.report(2, "hailstone: with updraft {updraft}, storm {options.seed} {flaw.message}")
+    }
+  }
+
+  played = game.play(storm.start, moves)
   hinted = if options.hint is some(level) { hint.give(played, level) } else { none }
-  solved = if options.solve { dealt.solved() } else { none }
+  solved = if options.solve { storm.solved() } else { none }
   svg = page.draw(page.Notes { seed: options.seed, played, hinted, solved }).xml()
   io.save_or_print(options.out?.path(), add => add(svg)) catch e {
     return io.report(3, "hailstone: the page wasn't written: {e}")
   }
 
-  io.print_error("Storm {options.seed}: {words.position(dealt.start)}.")
+  io.print_error(words.storm(options.seed, storm.start, dealt_updraft))
   for line in words.report(played) { io.print_error(line) }
   if hinted is some(given) {
     for line in words.hint_lines(played, given) { io.print_error(line) }

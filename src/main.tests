@@ -210,3 +210,97 @@ test "a hint is on the page in red, and only level 4 draws the way home" with sc
     expect svg.count("<path class='red firm'") == if level == 4 { 12 } else { 0 }
   })
 }
+
+// Checks a command's exit code, and every line that it reports.
+fn expect_lines(arguments: Str, exit_code: Int, lines: [Str]) {
+  result = run_command("{arguments} --out page.svg")
+  expect result.exit_code == exit_code and result.stdout == "" and result.stderr.lines() == lines
+}
+
+test "a chosen updraft pays for a climb, or falls just short" with scenarios {
+  with_tool(() => {
+    expect_lines("9 CA --updraft 21", 0, [
+      "Storm 9 (dealt with updraft 5): A 17, B 37, C 28, updraft 21.",
+      "After 2 moves: A 52, B 37, C 14, updraft 0.",
+    ])
+    expect_lines("9 CA --updraft 20", 1, [
+      "Storm 9 (dealt with updraft 5): A 17, B 37, C 28, updraft 20.",
+      "After 1 move: A 17, B 37, C 14, updraft 34.",
+      "Move 2 (A) is refused: the climb costs 35, and the updraft has 34.",
+    ])
+  })
+}
+
+test "the solver goes by the chosen updraft, past the limits of a deal" with scenarios {
+  with_tool(() => {
+    expect_lines("28 --updraft 0 --solve", 0, [
+      "Storm 28 (dealt with updraft 18): A 20, B 31, C 40, updraft 0.",
+      "Shortest win, 32 moves: AAAAAAA CCC B+C BBBBBBBBBBBBBBBBBBBBB",
+    ])
+    expect_lines("12 --updraft 40 --solve", 0, [
+      "Storm 12 (dealt with updraft 15): A 8, B 37, C 20, updraft 40.",
+      "Shortest win, 14 moves: AAA CC B+C BBBBBBBB",
+    ])
+  })
+}
+
+test "a hint goes by the chosen updraft, with which a win may open with the freeze" with scenarios {
+  with_tool(() => {
+    expect_lines("2 --updraft 10 --hint 4", 0, [
+      "Storm 2 (dealt with updraft 14): A 45, B 13, C 46, updraft 10.",
+      "Hint: it can be won from here in 25 moves.",
+      "Next: C.",
+      "Freeze A at 45 to C at 23.",
+      "Way home: C A+C AAAAAAAAAAAAAA BBBBBBBBB",
+    ])
+    expect_lines("5 A+B --updraft 20 --hint 2", 0, [
+      "Storm 5 (dealt with updraft 7): A 48, B 32, C 49, updraft 20.",
+      "After 1 move: A 80, C 49, updraft 20.",
+      "Hint: it can be won from here in 33 moves.",
+      "Next: A.",
+    ])
+  })
+}
+
+test "choosing the dealt updraft changes nothing" with scenarios {
+  with_tool(() => {
+    expect_lines("11 AAA CC --updraft 1 --hint 1", 0, [
+      "Storm 11: A 8, B 17, C 28, updraft 1.",
+      "After 5 moves: A landed, B 17, C 7, updraft 29.",
+      "Hint: it can be won from here in 11 moves.",
+    ])
+
+    command = "11 {each("", "B", "A B+C AA --hint 4 --solve")}"
+    expect run_command("{command} --updraft 1") == run_command(command)
+  })
+}
+
+test "a missing updraft, or one that isn't 0 to 40, exits with 2 and writes no page"
+    with scenarios {
+  with_tool(() => {
+    updraft = each("", "-1", "41", "lots", "1.5", "A", "--solve", "99999999999999999999")
+    result = run_command("12 {each("", "--out page.svg")} --updraft {updraft}")
+    expect result.exit_code == 2 and result.stdout == "" and read_file("page.svg") is none
+    expect result.stderr.starts_with("hailstone: --updraft ") and result.stderr.lines().size == 1
+  })
+}
+
+test "no updraft offers a storm that can't be won, or that needs no freeze" with scenarios {
+  with_tool(() => {
+    rest = each("", "A", "--solve", "--hint 4")
+    expect_lines("30 --updraft 8 {rest}", 2, [
+      "hailstone: with updraft 8, storm 30 can't be won, so choose a stronger one",
+    ])
+    expect_lines("11 --updraft 7 {rest}", 2, [
+      "hailstone: with updraft 7, storm 11 doesn't need its freeze, so choose a weaker one",
+    ])
+    expect read_file("page.svg") is none
+  })
+}
+
+test "--help lists --updraft, with its range" with scenarios {
+  with_tool(() => {
+    lines = run_command("--help").stdout.lines()
+    expect lines.any(line => line.contains("--updraft N") and line.ends_with("(0 to 40)"))
+  })
+}

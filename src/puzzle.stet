@@ -29,7 +29,10 @@ pub type Puzzle { pub readonly start: Cloud, solution: List<Move> }
   }
 
 // Why a cloud isn't a puzzle.
-pub type Flaw = cannot_be_won | needs_no_freeze
+pub table Flaw    | message: LogLine {
+  cannot_be_won   | "can't be won, so choose a stronger one"
+  needs_no_freeze | "doesn't need its freeze, so choose a weaker one"
+}
 
 pub fn Puzzle.of(take start: Cloud) -> Puzzle {
   if solver.can_win_without_freeze(start) { fail Flaw.needs_no_freeze }

@@ -15,6 +15,17 @@ pub fn position(cloud: Cloud) -> Text {
   "{text}updraft {cloud.updraft}"
 }
 
+// The terminal's first line.
+pub fn storm(seed: Int, start: Cloud, dealt_updraft: Size) -> Text {
+  aside = if as_dealt(start, dealt_updraft) is some(note) { " ({note})" } else { "" }
+  "Storm {seed}{aside}: {position(start)}."
+}
+
+// Marks a storm that doesn't start with the updraft that it was dealt.
+pub fn as_dealt(start: Cloud, dealt_updraft: Size) -> Text? {
+  if start.updraft == dealt_updraft { none } else { "dealt with updraft {dealt_updraft}" }
+}
+
 fn move_count(count: Size) -> Text { count.with_noun("move", "moves") }
 
 // How the game stands, if a move was made, and then why one was refused, if it was.
