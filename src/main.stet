@@ -80,7 +80,7 @@ fn main() -> u8 {
   played = game.play(storm.start, moves)
   hinted = if options.hint is some(level) { hint.give(played, level) } else { none }
   solved = if options.solve { storm.solved() } else { none }
-  svg = page.draw(page.Notes { seed: options.seed, played, hinted, solved }).xml()
+  svg = page.draw(page.Notes { seed: options.seed, dealt_updraft, played, hinted, solved }).xml()
   io.save_or_print(options.out?.path(), add => add(svg)) catch e {
     return io.report(3, "hailstone: the page wasn't written: {e}")
   }

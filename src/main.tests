@@ -262,6 +262,22 @@ test "a hint goes by the chosen updraft, with which a win may open with the free
   })
 }
 
+test "the page goes by the chosen updraft, and says in blue what was dealt" with scenarios {
+  with_tool(() => {
+    svg = run_command("9 CA --updraft 21").stdout
+    for words in [
+      "dealt with updraft 5",
+      "updraft 21",
+      "17 + 37 + 28 + updraft 21 = 103, now and after every move.",
+      "the total, 103",
+    ] {
+      expect svg.count("class='ink hand' role='img' aria-label='{words}'") == 1
+    }
+
+    expect not run_command("9 CA").stdout.contains("dealt with")
+  })
+}
+
 test "choosing the dealt updraft changes nothing" with scenarios {
   with_tool(() => {
     expect_lines("11 AAA CC --updraft 1 --hint 1", 0, [

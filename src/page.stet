@@ -11,7 +11,7 @@ import ./sketch
 import ./words
 
 // `solved` is the solver's game. It and the hint are none unless the player asked for them.
-pub data Notes { seed: Int, played: Game, hinted: Hint?, solved: Game? }
+pub data Notes { seed: Int, dealt_updraft: Size, played: Game, hinted: Hint?, solved: Game? }
 
 const method = [
   "Pick a stone. If it is even, it falls to half its height and gives the difference to the updraft.",
@@ -32,7 +32,7 @@ pub fn draw(notes: Notes) -> Html {
 
   start = notes.played.start()
   var marks: List<Html> = [
-    heading(notes.seed),
+    heading(notes.seed, words.as_dealt(start, notes.dealt_updraft)),
     sketch.draw(start, notes.seed),
     method_column(),
     totals(start),
@@ -100,11 +100,16 @@ fn margin_note(text: Str, y: Int, ink: pen.Ink) -> Html {
   "<g transform='rotate({slant} 114 {y})'>{pen.paragraph(text, edit at, 15, 124, ink)}</g>\n"
 }
 
-fn heading(seed: Int) -> Html {
+fn heading(seed: Int, as_dealt: Text?) -> Html {
   title = pen.write("The Hailstone Notebook", Point { x: paper.left, y: 70 }, 36, :ink)
   number = pen.write("Storm no. {seed}", Point { x: paper.right, y: 72 }, 16, :ink, :right)
   rule = pen.line(Point { x: paper.left, y: 85 }, Point { x: paper.right, y: 83 }, :ink)
-  "{title}{number}{rule}"
+  var marks: List<Html> = [title, number, rule]
+  if as_dealt is some(note) {
+    marks.push(pen.write(note, Point { x: paper.right, y: 104 }, 16, :ink, :right))
+  }
+
+  "{marks}"
 }
 
 fn subheading(text: Str, at: Point, ink: pen.Ink) -> Html {

@@ -14,7 +14,7 @@ test "any game can be written up, whatever was refused" (seed: Int, tries: List<
   }
 
   played = play(start, moves)
-  svg = draw(Notes { seed, played, hinted: none, solved: none }).into_text()
+  svg = draw(Notes { seed, dealt_updraft: 1, played, hinted: none, solved: none }).into_text()
   expect svg.contains("aria-label='Storm no. {seed}'") and not svg.contains("class='red")
   expect svg.contains("is refused") == (played.refused is not none)
 }

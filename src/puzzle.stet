@@ -45,7 +45,7 @@ pub type Updraft = Int where 0 <= it <= 40
 
 // The same stones with another updraft. It has to be a puzzle still, but needn't be worth dealing.
 pub fn Puzzle.with_updraft(self, updraft: Updraft) -> Puzzle {
-  Puzzle.of(Cloud(@start.heights, updraft))
+  Puzzle.of(Cloud(copy @start.heights, updraft))
 }
 
 pub fn Puzzle.solved(self) -> Game {

@@ -1,4 +1,4 @@
-// The picture of a storm as it was dealt: a cloud, its stones, and the updraft below it.
+// The picture of a storm at its start: a cloud, its stones, and the updraft below it.
 import markup
 import math { tau }
 import random
