@@ -47,7 +47,6 @@
 - When it differs from the dealt one, the terminal's first line has "(dealt with updraft 5)" after
   the storm's number, and the page has those words in blue, below the number. When it's the same,
   the option changes nothing.
-- A storm may then be stalled from the start. That stall is circled too, even with no moves.
 
 ### Hints
 - `--hint` takes a level from 1 to 4. A missing or other level exits with 2, and writes no page.
