@@ -28,6 +28,7 @@ Storm 26: A 9, B 54, C 5, updraft 9.
 Storm 27: A 5, B 38, C 57, updraft 12.
 Storm 28: A 20, B 31, C 40, updraft 18.
 Storm 29: A 40, B 41, C 18, D 32, updraft 11.
+Storm 30: A 13, B 18, C 49, updraft 18.
 Storm 42: A 47, B 44, C 52, updraft 15.
 Storm 64: A 50, B 17, C 43, updraft 4.
 Storm 155: A 40, B 47, C 13, D 28, updraft 1.
@@ -36,5 +37,7 @@ Storm 236: A 34, B 60, C 50, updraft 0.
 Storm 258: A 3, B 17, C 25, D 60, updraft 5.
 Storm 343: A 42, B 21, C 57, D 30, updraft 13.
 Storm 393: A 27, B 24, C 28, updraft 17.
+Storm 1152: A 53, B 25, C 10, D 42, updraft 19.
+Storm 1469: A 15, B 6, C 4, updraft 18.
 Storm -9223372036854775808: A 17, B 16, C 45, D 38, updraft 0.
 Storm 9223372036854775807: A 8, B 30, C 5, updraft 1.

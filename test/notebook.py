@@ -17,6 +17,8 @@ LETTER_WIDTH = 8  # Near enough to say where a line of writing ends.
 # How far a dot, a snowflake and a splash reach from their one point: left, up, right and down.
 SMALL_MARKS = {"firm": (-2, -2, 2, 2), "freeze": (-8, -9, 8, 9), "landing": (0, -6, 5, 5)}
 
+ARROW = (-5, -47, 8, 1)  # The same, for an arrow of the updraft and its foot.
+
 
 class Box(NamedTuple):
     left: float
@@ -291,6 +293,9 @@ class Page:
         """Matches the one line that fits the pattern."""
         return the_one(filter(None, (re.fullmatch(pattern, line.text) for line in self.writing)))
 
+    def line(self, text):
+        return the_one(line for line in self.writing if line.text == text)
+
     def outside(self, strips, ink):
         """The lines in one ink that are neither in a strip nor in the margin."""
         lines = [line for line in self.writing if line.x > MARGIN and line.ink == ink]
@@ -337,3 +342,13 @@ class Page:
             above = the_one(line for line in inside if abs(line.x - x) < 8 and 24 < y - line.y < 48)
             stones.append(Stone(above.text, int(number.text), number.y))
         return sorted(stones), int(self.written(r"updraft (\d+)")[1])
+
+    def arrows(self):
+        """Returns a box around each of the updraft's arrows, and the space below the cloud."""
+        outlines = self.outlines("ink firm")
+        cloud = next(points for points in outlines if len(points) > 2)
+        _, ground = [box_around(points) for points in outlines if len(points) == 2]
+        left, top, right, bottom = ARROW
+        feet = [points[0] for points in outlines if len(points) == 1]
+        arrows = [Box(x + left, y + top, x + right, y + bottom) for x, y in feet]
+        return arrows, ground._replace(top=box_around(cloud).bottom)

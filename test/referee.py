@@ -12,6 +12,7 @@ import re
 import subprocess
 from concurrent.futures import ProcessPoolExecutor
 from pathlib import Path
+from typing import NamedTuple
 
 from notebook import COLUMNS, MARGIN, Box, Page, encloses, middle
 
@@ -73,11 +74,40 @@ ASIDES = {
 }
 
 
+class Storm(NamedTuple):
+    """A seed, and the updraft that the player chose, if any."""
+
+    seed: int
+    updraft: int | None = None
+
+    def arguments(self):
+        return [self.seed] if self.updraft is None else [self.seed, "--updraft", self.updraft]
+
+    def dealt(self):
+        [line] = [line for line in DEALS if line.startswith(f"Storm {self.seed}:")]
+        *heights, updraft = map(int, re.findall(r"\d+", line.split(":")[1]))
+        return tuple(heights), updraft, True
+
+    def start(self):
+        heights, updraft, _ = self.dealt()
+        return heights, updraft if self.updraft is None else self.updraft, True
+
+    def notes(self):
+        """What has to be said if it doesn't start as it was dealt."""
+        return [f"dealt with updraft {self.dealt()[1]}"] * (self.start() != self.dealt())
+
+    def first_line(self):
+        title = " ".join([f"Storm {self.seed}", *(f"({note})" for note in self.notes())])
+        return f"{title}: {position(self.start())}"
+
+
 @functools.lru_cache(4)
-def run(*arguments):
-    """Returns the exit code, the page, and the lines that went to the terminal."""
-    done = subprocess.run([os.environ["PROGRAM"], *map(str, arguments)], capture_output=True)
-    return done.returncode, Page(done.stdout), done.stderr.decode().splitlines()
+def run(storm, *arguments):
+    """Returns the exit code, the page if there is one, and the lines that went to the terminal."""
+    command = [os.environ["PROGRAM"], *map(str, [*storm.arguments(), *arguments])]
+    done = subprocess.run(command, capture_output=True)
+    page = Page(done.stdout) if done.stdout else None
+    return done.returncode, page, done.stderr.decode().splitlines()
 
 
 def parse(moves):
@@ -394,9 +424,9 @@ def inked_words(page, strips):
     return page.margin("ink"), page.outside(strips, "ink")
 
 
-def check_game(seed, game, inked):
+def check_game(storm, game, inked):
     """Accounts for every word on the page and in the terminal, so that none can be a hint."""
-    code, page, terminal = run(seed, *game.typed)
+    code, page, terminal = run(storm, *game.typed)
     assert code == (1 if game.refused else 0)
     assert read_puzzle(page) == game.start
     strips = page.strips()
@@ -407,7 +437,7 @@ def check_game(seed, game, inked):
     expected += [refusal(game)] if game.refused else []
     title, *below = page.outside(strips, "pencil")
     assert title == "Observations" and re.fullmatch(" ".join(expected), " ".join(below))
-    assert terminal[0] == f"Storm {seed}: {position(game.start)}"
+    assert terminal[0] == storm.first_line()
     assert " ".join(terminal[1:]) == " ".join(below)
     assert page.margin("pencil") == pencil_remark(game)
     assert inked_words(page, strips) == inked
@@ -450,10 +480,10 @@ def hint_lines(game):
     return [first, f"Next: {home.moves[0]}.", freeze, f"Way home: {spelled(home.moves)}"]
 
 
-def check_hinted_game(seed, game, level, *options):
+def check_hinted_game(storm, game, level, *options):
     """A hint adds what its level gives, in red, and leaves the rest of the page as it was."""
-    plain_code, plain, plain_terminal = run(seed, *game.typed, *options)
-    code, page, terminal = run(seed, *game.typed, *options, "--hint", level)
+    plain_code, plain, plain_terminal = run(storm, *game.typed, *options)
+    code, page, terminal = run(storm, *game.typed, *options, "--hint", level)
     lines = hint_lines(game)[:level]
     solution = [line for line in plain_terminal if line.startswith("Shortest win")]
     assert code == plain_code
@@ -463,7 +493,10 @@ def check_hinted_game(seed, game, level, *options):
     red = [strip for strip in strips if strip.ink == "red"]
     assert strips[len(strips) - len(red) :] == red
     if solution:
-        check_graph([red.pop()], Game(game.start, way_home(game.start)))
+        best = Game(game.start, way_home(game.start))
+        first = len(red) - math.ceil(len(best.moves) / COLUMNS)
+        check_graph(red[first:], best)
+        del red[first:]
     if len(lines) == 4:
         start = game.states[game.kept()]
         check_graph(red, Game(start, way_home(start)), moves_before=game.kept())
@@ -493,14 +526,16 @@ def verdict(game):
     return "Yours is as short as mine. Publish!"
 
 
-def check_solved_game(seed, game, route):
+def check_solved_game(storm, game, route):
     """With --solve, the player's graph is above the solver's, and the margin judges the game."""
-    code, page, _ = run(seed, *game.typed, "--solve")
+    code, page, _ = run(storm, *game.typed, "--solve")
     assert code == (1 if game.refused else 0)
     assert page.margin("red") == verdict(game)
-    *penciled, red = page.strips()
-    assert red.ink == "red" and all(strip.ink == "pencil" for strip in penciled)
-    check_graph([red], Game(game.start, route))
+    strips = page.strips()
+    penciled = [strip for strip in strips if strip.ink == "pencil"]
+    red = strips[len(penciled) :]
+    assert all(strip.ink == "red" for strip in red)
+    check_graph(red, Game(game.start, route))
     if game.typed:
         check_graph(penciled, game)
     else:
@@ -525,62 +560,80 @@ def check_storm_remark(page, start):
         assert reason == "The others will not spare enough for every climb."
 
 
-def check_blue_ink(page, strips, seed, start):
+def check_blue_ink(page, strips, storm):
     """Accounts for the rest of the words that are there with or without --solve."""
-    _, updraft, _ = start
+    _, updraft, _ = start = storm.start()
     stones = [f"{height} {letter}" for letter, height in aloft(start).items()]
-    heading = f"The Hailstone Notebook Storm no. {seed}"
+    heading = " ".join([f"The Hailstone Notebook Storm no. {storm.seed}", *storm.notes()])
     *lines, totals = page.outside(strips, "ink")
     assert " ".join(lines) == " ".join([heading, *stones, f"updraft {updraft}", METHOD]), lines
     assert totals.endswith(", now and after every move."), totals
+    for note in storm.notes():
+        number, below = page.line(f"Storm no. {storm.seed}").box, page.line(note).box
+        assert 0 < below.top - number.bottom < 24 and abs(below.right - number.right) < 8, note
 
 
-def check_deal(seed):
+def check_arrows(page, updraft):
+    """There's one for each 4 of updraft, between the cloud and the ground, and touching nothing."""
+    arrows, space = page.arrows()
+    assert len(arrows) == math.ceil(updraft / 4), arrows
+    assert all(space.holds(arrow) for arrow in arrows), arrows
+    assert not any(one.overlaps(other) for one, other in itertools.combinations(arrows, 2)), arrows
+    assert not any(arrow.overlaps(line.box) for arrow in arrows for line in page.writing), arrows
+
+
+def check_puzzle(storm):
     """Returns the storm's first state, the solver's route, and the words that no move changes."""
-    code, page, _ = run(seed, "--solve")
+    code, page, _ = run(storm, "--solve")
     assert code == 0
     heights, updraft, _ = start = read_puzzle(page)
-    assert f"Storm {seed}: {position(start)}" in DEALS
+    assert start == storm.start()
     assert not can_be_won((heights, updraft, False))
-    assert not any(can_be_won(after) for move, after in legal_moves(start).items() if "+" in move)
     check_storm_remark(page, start)
+    check_arrows(page, updraft)
 
-    route = parse(page.written(r"Shortest win, \d+ moves: (.*)")[1])
+    strips = page.strips()
+    red_words = " ".join(page.outside(strips, "red"))
+    route = parse(re.fullmatch(r"The solver's route Shortest win, \d+ moves: (.*)", red_words)[1])
     assert route == way_home(start)
     states = states_of(start, route)
-    assert 12 <= len(route) == fewest_moves(start) <= 30 and is_won(states[-1])
-    assert any(aloft(state).get(move, 0) % 2 for state, move in zip(states, route)), "no climb"
-    strips = page.strips()
+    assert len(route) == fewest_moves(start) and is_won(states[-1])
+    if start == storm.dealt():
+        assert 12 <= len(route) <= 30
+        assert any(aloft(state).get(move, 0) % 2 for state, move in zip(states, route)), "no climb"
+        assert not any(can_be_won(then) for move, then in legal_moves(start).items() if "+" in move)
+
     assert all(strip.ink == "red" for strip in strips)
     check_graph(strips, Game(start, route))
-    check_blue_ink(page, strips, seed, start)
+    check_blue_ink(page, strips, storm)
     return start, route, inked_words(page, strips)
 
 
-def check_storm(seed):
+def check_storm(storm):
     """Returns the situations that its games met."""
-    typed, met = [], set()
+    typed, met, seed = [], set(), storm.seed
+    rare_games = RARE_GAMES if storm.updraft is None else []
     try:
-        start, route, inked = check_deal(seed)
+        start, route, inked = check_puzzle(storm)
         rng = random.Random(seed)
         whole_games = [route, longest_game(start), random_moves(start, rng)]
         games = [Game(start, moves) for moves in whole_games]
         if seed in MUCH_PLAYED:
             games += varied_games(start, rng)
-        for *moves, last in (parse(moves) for storm, moves in RARE_GAMES if storm == seed):
+        for *moves, last in (parse(moves) for rare, moves in rare_games if rare == seed):
             is_legal = last in legal_moves(states_of(start, moves)[-1])
             games.append(Game(start, [*moves, last]) if is_legal else Game(start, moves, last))
         for game in games:
             typed = game.typed
-            check_game(seed, game, inked)
+            check_game(storm, game, inked)
             if seed in MUCH_PLAYED:
-                check_solved_game(seed, game, route)
-                check_hinted_game(seed, game, rng.randint(1, 3), *rng.choice([[], ["--solve"]]))
-            if seed in MUCH_PLAYED or seed in dict(RARE_GAMES):
-                check_hinted_game(seed, game, 4, *rng.choice([[], ["--solve"]]))
+                check_solved_game(storm, game, route)
+                check_hinted_game(storm, game, rng.randint(1, 3), *rng.choice([[], ["--solve"]]))
+            if seed in MUCH_PLAYED or seed in dict(rare_games):
+                check_hinted_game(storm, game, 4, *rng.choice([[], ["--solve"]]))
             met |= game.situations()
     except Exception as error:
-        raise AssertionError(f"in storm {seed}, with the moves '{' '.join(typed)}'") from error
+        raise AssertionError(f"in {storm}, with the moves '{' '.join(typed)}'") from error
     fewest_moves.cache_clear()
     longest_game.cache_clear()
     return met
@@ -605,6 +658,7 @@ SITUATIONS = {
 }
 
 if __name__ == "__main__":
+    storms = [Storm(seed) for seed in {*SEEDS, *dict(RARE_GAMES)}]
     with ProcessPoolExecutor(4) as pool:
-        met = set().union(*pool.map(check_storm, {*SEEDS, *dict(RARE_GAMES)}))
+        met = set().union(*pool.map(check_storm, storms))
     assert SITUATIONS <= met, f"no game had {SITUATIONS - met}"
