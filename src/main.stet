@@ -55,6 +55,25 @@ claim before hint.give(_, level) {
   any cli.read<Options>(_, _, _, _, _) returned options { options.hint == level }
 }
 
+// The page shows the seed's own stones, with the chosen updraft or else the dealt one.
+claim before page.draw(notes) {
+  start = notes.played.start()
+  any cli.read<Options>(_, _, _, _, _) returned options {
+    any puzzle.deal(seed) returned dealt {
+      seed == options.seed
+        and start.heights == dealt.start.heights
+        and start.updraft == (options.updraft else dealt.start.updraft)
+        and not start.is_freeze_spent
+        and notes.dealt_updraft == dealt.start.updraft
+    }
+  }
+}
+
+// Whatever the options, nobody is handed a storm that's hopeless, or that needs no freeze.
+claim before page.draw(notes) {
+  notes.played.start().can_be_won() and notes.played.start().needs_freeze()
+}
+
 fn main() -> u8 {
   claim puzzle.Puzzle.with_updraft.calls.size <= 1
 

@@ -34,7 +34,18 @@ pub table Flaw    | message: LogLine {
   needs_no_freeze | "doesn't need its freeze, so choose a weaker one"
 }
 
+// Whether a flaw is true of this cloud.
+spec fn Flaw.is_true_of(self, cloud: Cloud) -> Bool {
+  match self {
+    :cannot_be_won => not cloud.can_be_won()
+    :needs_no_freeze => not cloud.needs_freeze()
+  }
+}
+
 pub fn Puzzle.of(take start: Cloud) -> Puzzle {
+  claim if succeeds { result.start == old start }
+  claim if fails Flaw(flaw) { flaw.is_true_of(old start) }
+
   if solver.can_win_without_freeze(start) { fail Flaw.needs_no_freeze }
   solution = solver.solve(start) else fail Flaw.cannot_be_won
   Puzzle { start, solution }
@@ -45,6 +56,11 @@ pub type Updraft = Int where 0 <= it <= 40
 
 // The same stones with another updraft. It has to be a puzzle still, but needn't be worth dealing.
 pub fn Puzzle.with_updraft(self, updraft: Updraft) -> Puzzle {
+  claim if succeeds { result.start == Cloud(@start.heights, updraft) }
+
+  // No updraft is refused that would have made a puzzle.
+  claim if fails Flaw(flaw) { flaw.is_true_of(Cloud(@start.heights, updraft)) }
+
   Puzzle.of(Cloud(copy @start.heights, updraft))
 }
 

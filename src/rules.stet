@@ -194,6 +194,15 @@ pub spec fn Cloud.can_be_won(self) -> Bool {
   any route: List<Move> { @is_won_by(route) }
 }
 
+// Whether every way to win uses the freeze.
+pub spec fn Cloud.needs_freeze(self) -> Bool {
+  every route: List<Move> {
+    if @is_won_by(route) {
+      any move in route { move is :freeze(_, _) }
+    }
+  }
+}
+
 // Whether some route wins in this many moves, and none in fewer.
 pub spec fn Cloud.is_won_in(self, fewest: Int) -> Bool {
   (any route: List<Move> { @is_won_by(route) and route.size == fewest })
