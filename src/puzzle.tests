@@ -39,3 +39,8 @@ test "an updraft is refused just where the storm can't be won, or stops needing 
   expect deal(11).with_updraft(6).start.updraft == 6
   expect deal(11).with_updraft(7) fails :needs_no_freeze
 }
+
+test "with a chosen updraft, a win may be short, have no climb and open with the freeze" {
+  puzzle = Puzzle.of(Cloud([27, 5], 0)).with_updraft(40)
+  expect not puzzle.has_climb() and puzzle.can_open_with_freeze() and puzzle.solution.size == 6
+}

@@ -33,3 +33,13 @@ grep -qF 'Move 4 (A) is refused: A has landed.' out
 # So they are with a hint, which is for the three that were accepted.
 expect_exit 1 11 "$many" "$many" "$many" "$many" "$many" --hint 4 --solve
 grep -qF 'Way home: CC B+C BBBBBBBBBB' out
+
+# And with the strongest updraft.
+expect_exit 1 12 "$many" "$many" "$many" "$many" "$many" --updraft 40 --hint 4 --solve
+grep -qF 'Way home: CC B+C BBBBBBBB' out
+
+# An updraft that can't be used leaves the last page alone.
+for updraft in 7 41; do
+  expect_exit 2 11 --updraft "$updraft" --out page.svg
+  cmp before.svg page.svg
+done
