@@ -18,6 +18,7 @@ adding their heights.
     tmp/main 11 AAA CCCCCC --out page.svg          # this stalls, and the stall is circled
     tmp/main 11 AAA CCCCCC --hint 2 --out page.svg # can it still be won, and what's the next move?
     tmp/main 11 A B+C AA --solve --out page.svg    # freeze B to C, lose, and learn where
+    tmp/main 9 CA --updraft 21 --out page.svg      # play storm 9 with more wind than it was dealt
 
 The seed is any signed 64-bit integer. A letter moves that stone, and `B+C` freezes two, which go on
 under the earlier letter. Capitals, spaces and commas make no difference. Without `--out`, the page
@@ -31,8 +32,17 @@ lost it. Each level adds a line, in the terminal and on the page:
 3. which two stones to freeze, and at what heights
 4. the whole way home, which is also drawn as a graph
 
+`--updraft N` starts the seed's stones with an updraft of N, from 0 to 40, and everything else goes
+by that. If it isn't the dealt one, the page and the terminal's first line say so:
+
+    Storm 9 (dealt with updraft 5): A 17, B 37, C 28, updraft 21.
+
+The storm has to stay a puzzle. So an updraft is refused if it's too weak for any win (8 or less in
+storm 30), or so strong that the freeze isn't needed (7 or more in storm 11).
+
 It exits with 1 if a move was refused (the page then shows the game up to that move, and why), with
-2 if the command line can't be read, and with 3 if the page can't be written.
+2 if the command line can't be read or the updraft can't be used, and with 3 if the page can't be
+written.
 
 ## What's proved
 - A move is accepted exactly when the rules allow it, and does what they say. A landed stone stays
@@ -45,6 +55,10 @@ It exits with 1 if a move was refused (the page then shows the game up to that m
 - Every puzzle that's dealt can be won, every way to win it uses the freeze, and none begins with
   it. It has three or four stones at different heights from 3 to 60, and an updraft of at most 20.
   The solver's route has 12 to 30 moves, and a climb. (src/puzzle.stet)
+- The storm on the page has the seed's own stones, and starts with exactly the updraft that you
+  chose, or else the dealt one. Either way it can be won, and every way to win it uses the freeze.
+  When an updraft is found too weak or too strong, that's true of the storm. (src/main.stet,
+  src/puzzle.stet)
 - The record of a game has your moves in order, and stops early only at an illegal one. It counts as
   won when no stone is aloft, as stalled when only the freeze is left, and as lost when no move is.
   (src/game.stet)
@@ -59,11 +73,11 @@ It exits with 1 if a move was refused (the page then shows the game up to that m
 - A hint holds the next move only from level 2, the freeze from level 3, and the way home at level 4.
   One is worked out only with `--hint`, only once, and at the level that you asked for.
   (src/hint.stet, src/main.stet)
-- Without `--solve`, the solver runs only to deal the puzzle and to work out that hint, and nothing
-  asks the puzzle for its solution, so no remark in any ink, and no line in the terminal, can draw
-  on any more. This relies on `Puzzle.solved` being the only way that src/puzzle.stet gives out its
-  private solution, and it wouldn't notice advice that was worked out without the solver.
-  (src/main.stet)
+- Without `--solve`, the solver runs only to deal the puzzle, to check the one updraft that you
+  chose and to work out that hint, and nothing asks the puzzle for its solution, so no remark in any
+  ink, and no line in the terminal, can draw on any more. This relies on `Puzzle.solved` being the
+  only way that src/puzzle.stet gives out its private solution, and it wouldn't notice advice that
+  was worked out without the solver. (src/main.stet)
 
 The proofs stop at those values, before they're put into words or drawn. They're about calls that
 return, so they don't say that the program finishes, or that it never panics.
@@ -71,15 +85,15 @@ return, so they don't say that the program finishes, or that it never panics.
 ## What's only tested
 - That dealing and solving finish. Of 20,000 seeds, half took under 5 ms, and the slowest took a
   second and a half.
-- That a seed keeps its puzzle. test/deals.txt pins 40 of them.
+- That a seed keeps its puzzle. test/deals.txt pins 43 of them.
 - That among equally short ways home, a hint takes the first.
-- Reading and writing moves, and that the moves you typed are played on the storm that your seed
-  dealt.
+- Reading and writing moves, and that the moves that are played are the ones you typed.
+- That `--updraft` takes 0 to 40, and that choosing the dealt one changes nothing.
 - All of the wording and the drawing.
 
 test/referee.py has a second version of the game, with its own solver. It reads the built program's
 pages as a player would, by test/notebook.py, and checks:
-- each stone's letter and height in the picture of the cloud, and the updraft
+- each stone's letter and height in the picture of the cloud, and the updraft and its arrows
 - every line, dot, name and height in every strip of a graph, the width of its columns, and the rows
   of numbers, moves and updraft
 - that heights read from left to right, and that each aloft stone has its letter where a game ends
@@ -93,6 +107,8 @@ pages as a player would, by test/notebook.py, and checks:
   stone's name or letter, a height or a caption
 
 It fails unless its games met the rare cases, such as a stall where two strips meet.
+test/updrafts.py has it check storms with a chosen updraft, and the note on what was dealt. It also
+tries every updraft on three storms, and works out for itself which of them must be refused.
 
 No test judges how a page looks: whether a letter's strokes resemble that letter, or whether it's
 plain which stone a label belongs to where they're crowded. In about one random game in a
