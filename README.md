@@ -45,42 +45,43 @@ It exits with 1 if a move was refused (the page then shows the game up to that m
 written.
 
 ## What's proved
+The game (src/rules.stet, src/game.stet):
 - A move is accepted exactly when the rules allow it, and does what they say. A landed stone stays
-  down, and there's only one freeze. The reason for a refusal is true. (src/rules.stet)
-- The heights plus the updraft make the same total after every move, and the updraft is never
-  negative. (src/rules.stet, src/game.stet)
-- The solver's route wins when it's played by those same rules, and no route wins in fewer moves.
-  The route that the page is given is such a win, of the storm that you played. (src/solver.stet,
-  src/page.stet)
-- Every puzzle that's dealt can be won, every way to win it uses the freeze, and none begins with
-  it. It has three or four stones at different heights from 3 to 60, and an updraft of at most 20.
-  The solver's route has 12 to 30 moves, and a climb. (src/puzzle.stet)
-- The storm on the page has the seed's own stones, and starts with exactly the updraft that you
-  chose, or else the dealt one. Either way it can be won, and every way to win it uses the freeze.
-  When an updraft is found too weak or too strong, that's true of the storm. (src/main.stet,
-  src/puzzle.stet)
-- The record of a game has your moves in order, and stops early only at an illegal one. It counts as
-  won when no stone is aloft, as stalled when only the freeze is left, and as lost when no move is.
-  (src/game.stet)
-- The verdict behind the red remark is right. If it says that you can still win, some route wins
-  from where you stand. If it blames a move, you could have won just before that move, and at no
-  turn since. If you won, it counts your extra moves exactly. (src/verdict.stet)
-- A hint is true of the game on the page. It starts at the last turn that could be won, some route
-  wins from there in the number of moves that it gives, and none in fewer. If you play its next move
-  from there, the next hint counts one fewer, and the last move wins. The way home is such a route,
-  and the next move and the freeze at every level are that route's. If you won, it has the right
-  length for the shortest win. (src/hint.stet, src/page.stet)
-- A hint holds the next move only from level 2, the freeze from level 3, and the way home at level 4.
-  One is worked out only with `--hint`, only once, and at the level that you asked for.
-  (src/hint.stet, src/main.stet)
-- Without `--solve`, the solver runs only to deal the puzzle, to check the one updraft that you
-  chose and to work out that hint, and nothing asks the puzzle for its solution, so no remark in any
-  ink, and no line in the terminal, can draw on any more. This relies on `Puzzle.solved` being the
-  only way that src/puzzle.stet gives out its private solution, and it wouldn't notice advice that
-  was worked out without the solver. (src/main.stet)
+  down, and there's only one freeze. The reason for refusing a move is true.
+- The heights plus the updraft always make the same total, and the updraft is never negative.
+- Moves are played in order, and play stops early only at an illegal one.
+- A game counts as won when no stone is aloft, as stalled when only the freeze is left, and as
+  stalled for good when no move is left.
 
-The proofs stop at those values, before they're put into words or drawn. They're about calls that
-return, so they don't say that the program finishes, or that it never panics.
+The storm (src/puzzle.stet, src/main.stet):
+- You play the seed's own stones, and start with exactly the updraft that you chose, or else the
+  dealt one.
+- Every storm that you're given can be won, and only by using the freeze.
+- If you're told that an updraft leaves no way to win, or no need to freeze, that's true.
+- A storm is dealt with three or four stones at different heights from 3 to 60, and an updraft of at
+  most 20.
+- With the dealt updraft, no win begins with the freeze, and the shortest wins take 12 to 30 moves.
+  At least one of them has a climb. None of this need hold with another updraft.
+
+The solver (src/solver.stet, src/verdict.stet, src/page.stet):
+- Its route wins your storm, by the rules that you play by, and no route wins in fewer moves.
+- Its verdict on your game, in the margin, is right. If it says that you can still win, you can. If
+  it blames a move, you could have won just before that move, and never since. If you won, it counts
+  your extra moves exactly.
+
+Hints (src/hint.stet, src/page.stet, src/main.stet):
+- A hint starts at the last turn from which your game could be won. You can win from there in the
+  number of moves that it gives, and in no fewer.
+- The way home is such a win. The next move and the freeze, at any level, come from it.
+- If you play a hint's next move from its start, the next hint counts one move fewer, until you win.
+- If you've won, a hint has the right length for the shortest win.
+- You get a hint only with `--hint`, and then just one, at the level that you asked for. It holds the
+  next move only from level 2, the freeze from level 3, and the way home at level 4.
+- Without `--solve`, the solver is used only to deal the storm, to check your updraft and to work out
+  that hint. That the page and the terminal give nothing else away is only tested.
+
+The proofs cover what the program works out. They don't cover reading your command line, or putting
+the answers into words and pictures. Nor do they say that the program finishes, or never crashes.
 
 ## What's only tested
 - That dealing and solving finish. Of 20,000 seeds, half took under 5 ms, and the slowest took a
@@ -89,6 +90,8 @@ return, so they don't say that the program finishes, or that it never panics.
 - That among equally short ways home, a hint takes the first.
 - Reading and writing moves, and that the moves that are played are the ones you typed.
 - That `--updraft` takes 0 to 40, and that choosing the dealt one changes nothing.
+- That a hint or the solver's route appears whenever you ask for it.
+- That with the dealt updraft, the shortest win that the solver shows has a climb.
 - All of the wording and the drawing.
 
 test/referee.py has a second version of the game, with its own solver. It reads the built program's
