@@ -38,3 +38,36 @@ These are gaps that NOTES.md or README.md already names. I saw each one.
   move after a win.
 - Saving through a link, to a folder, and from eight runs at once, and printing to a full disk. A
   save that's cut short, or a refused updraft, leaves the last page as it was.
+
+## 2027-01-06, of 845f70a
+I found no new bug. The code hasn't changed since the review above, so its findings still stand.
+
+### For the owner to decide
+README.md says that no test judges whether it's plain which stone a crowded label belongs to. I
+tried that, and a label can point to the wrong stone. In each case the rows and the report below the
+graph are right, and NOTES.md doesn't rule out what's drawn.
+- A name at a graph's start can be level with another stone's line. In `319 A B C`, "C 43" is right
+  beside A's dot, and "A 54" is beside nothing, so the first fall reads as C's, from 43 to 27. In 61
+  of seeds 0 to 2,999, a name is level with another stone's dot, 10 pixels or more from its own.
+- So can a letter at a game's end. In `371056 D A`, the C is at the end of D's line, and the D is
+  beside nothing. The letters are in order of height, as NOTES.md says. A letter was clearly nearer
+  to another stone's dot in 4 of about 12,000 random games.
+- A caption can have another stone between it and its ring. In `178 C AA B`, B's "needs 119" is
+  written just above A's 88, so it reads as A's, though A is even and needs nothing.
+
+### What I tried
+- Typing the program's advice back in. For 500 random 64-bit seeds, some with a chosen updraft, I
+  played a random game in mixed case, spacing and freeze order. Every report and hint matched the
+  referee's. The kept moves and the way home always won in the number given, and the solver's route
+  always won.
+- About 12,000 random games, on small, six-digit and 64-bit seeds, measuring how far each name,
+  letter, height and caption is from its mark, and what crosses the blue writing. None panicked.
+  Only "the total" was crossed, as in the review above. Storms that took over 0.3 s to deal weren't
+  played. The slowest of 1,954 deals took 2.8 s.
+- The cloud's outline against the stones and the writing, and the margin's "would soar to", on seeds
+  0 to 2,999. The outline touches no writing. It just touches a stone in storms 258 and 2525, which
+  does no harm.
+- Moves split by options, a freeze split across arguments, `A+B+C`, `A+A`, control characters, and
+  seeds such as `-5`, `011` and `0x10`.
+- Saving to a named pipe, to /dev/stdout, through a dangling or a looping link, over a private or a
+  hard-linked file, and under a 255-byte name, and running with standard output or error closed.
