@@ -1,12 +1,5 @@
 # Notes
 
-## Open questions
-- Should `--updraft` play a storm that can't be won, or that needs no freeze? The ticket allows 0 to
-  40, but storm 30 can't be won with 8 or less, and storm 11 needs no freeze with 7 or more. SPEC.md
-  and rules 3 and 4 forbid offering either, and the ticket doesn't lift them, so for now such an
-  updraft is refused. To allow them, the hints, the solver's line, the margin and the method's "This
-  storm needs it" would all need new words.
-
 ## Rules that must always hold
 1. A stone moves only as the rules say: an even one halves, an odd one goes to triple plus one if the
    updraft can pay, a landed one stays put, and I get one freeze. No legal move is refused.
