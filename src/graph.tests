@@ -184,7 +184,7 @@ test "heights read from left to right in the order of the moves" {
 fn inked_points(svg: Str, kind: Str) -> List<(F64, F64)> {
   var points = List<(F64, F64)>()
   for line in svg.lines() {
-    some(shape) = line.cut_text("class='pencil {kind}'").1 else continue
+    some(shape) = line.cut_text(" {kind}' ").1 else continue
     match shape.split_in(ascii_set("'MLQ ")).filter_map(word => word.to_float())[..] {
       [x, y, _radius] => points.push((x, y))
       [x, y, _, _, end_x, end_y] => for step in 0..=50 {
@@ -224,6 +224,19 @@ test "names step back from a tall ring, as when the way home starts in a stall" 
   svg = plotted(Cloud([5, 17, 59], 2), "A+C")
   name = writing(svg).first_where(line => line.text == "B 17") else panic("each stone is named")
   expect inked_points(svg, "stall").all(((x, _)) => name.right < x)
+}
+
+test "a caption isn't written on a dotted or a dashed line" {
+  kind = each("dotted", "dashed")
+  for (start, moves) in [
+    (Cloud([24, 49, 6], 17), "CC B"),
+    (Cloud([29, 56, 57], 0), "BBBB C"),
+    (Cloud([8, 37, 20], 40), "AAA B"),
+    (Cloud([55, 24, 5], 12), "C A"),
+  ] {
+    on_lines = crossed(plotted(start, moves), kind)
+    expect on_lines.filter(text => text.contains("needs")) == []
+  }
 }
 
 type StartingHeight = Int where 3 <= it <= 60
