@@ -2,10 +2,12 @@ import random
 import ./game { play }
 import ./rules { Move }
 
-fn plotted(start: Cloud, moves: Str) -> Text {
+fn drawn(game: Game) -> Text {
   var top = 0
-  draw(play(start, notation.parse(moves)), :pencil, edit top).into_text()
+  draw(game, :pencil, edit top).into_text()
 }
+
+fn plotted(start: Cloud, moves: Str) -> Text { drawn(play(start, notation.parse(moves))) }
 
 // The two ends of every firm line, with x as a wide column and y as pixels above the ground.
 fn strokes(svg: Str, ground: Int) -> List<(Int, Int, Int, Int)> {
@@ -180,12 +182,16 @@ test "heights read from left to right in the order of the moves" {
   expect swapped(plotted(Cloud([47, 44, 52], 15), "BBCCBCCCBCCBCBCCCBBBBAABBBBBB")) == []
 }
 
-// Points along the marks of one kind, such as "firm". A line's slight bow is left out.
+// Points along the marks of one kind, such as "firm". A line's slight bow is left out, and a
+// snowflake is taken as a square.
 fn inked_points(svg: Str, kind: Str) -> List<(F64, F64)> {
   var points = List<(F64, F64)>()
   for line in svg.lines() {
     some(shape) = line.cut_text(" {kind}' ").1 else continue
-    match shape.split_in(ascii_set("'MLQ ")).filter_map(word => word.to_float())[..] {
+    match shape.split_in(ascii_set("'MLQ ()")).filter_map(word => word.to_float())[..] {
+      [x, y] => for across in [-8.0, 0.0, 8.0] {
+        for down in [-9.0, 0.0, 9.0] { points.push((x + across, y + down)) }
+      }
       [x, y, _radius] => points.push((x, y))
       [x, y, _, _, end_x, end_y] => for step in 0..=50 {
         share = F64(step) / 50.0
@@ -269,4 +275,34 @@ test "no writing is written over, struck through by a zigzag or out of order, in
   expect overwritten(svg) == []
   expect crossed(svg, "firm") == []
   expect swapped(svg) == []
+}
+
+// A test that calls this runs with three stones and with four, for games of several lengths.
+fn each_game(heights: [StartingHeight], updraft: StartingUpdraft, seed: Int) -> Game {
+  start = Cloud(heights[..each(3, 4)].map(height => height), updraft)
+  random_game(start, each(0, 3, 15, 30, 70), seed)
+}
+
+// Which of some lines of writing have a mark of any kind on them, or within a pixel of them.
+fn struck(svg: Str, lines: [Written]) -> List<Text> {
+  kinds = ["firm", "light", "dotted", "dashed", "stall", "freeze"]
+  points = kinds.flat_map(kind => inked_points(svg, kind))
+  lines.filter(line => points.any(((x, y)) => line.is_within(1.0, x, y))).map(line => line.text)
+}
+
+fn Written.is_within(self, reach: F64, x: F64, y: F64) -> Bool {
+  @left - reach < x < @right + reach and @top - reach < y < @bottom + reach
+}
+
+fn Written.is_caption(self) -> Bool { @text == "stalled" or @text.contains("needs") }
+
+fn Written.is_name(self) -> Bool { @text[0] is 'A'..='D' and @right < F64(axis) }
+
+test "every caption and name is on clear paper, in any game" (
+  heights: [StartingHeight; 4],
+  updraft: StartingUpdraft,
+  seed: Int,
+) {
+  svg = drawn(each_game(heights, updraft, seed))
+  expect struck(svg, writing(svg).filter(line => line.is_caption() or line.is_name())) == []
 }

@@ -37,7 +37,10 @@ Storm 236: A 34, B 60, C 50, updraft 0.
 Storm 258: A 3, B 17, C 25, D 60, updraft 5.
 Storm 343: A 42, B 21, C 57, D 30, updraft 13.
 Storm 393: A 27, B 24, C 28, updraft 17.
+Storm 591: A 55, B 24, C 5, updraft 12.
+Storm 1147: A 24, B 49, C 6, updraft 17.
 Storm 1152: A 53, B 25, C 10, D 42, updraft 19.
 Storm 1469: A 15, B 6, C 4, updraft 18.
+Storm 7096: A 29, B 56, C 57, updraft 0.
 Storm -9223372036854775808: A 17, B 16, C 45, D 38, updraft 0.
 Storm 9223372036854775807: A 8, B 30, C 5, updraft 1.

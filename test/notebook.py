@@ -219,6 +219,7 @@ class Strip:
         labels = [line for line in plotted if line.x > self.axis]
         self.letters = sorted((line for line in labels if line.text.isupper()), key=upward)
         self.labels = [line for line in labels if not line.text.isupper()]
+        self.captions = [line for line in self.labels if not line.text.isdigit()]
         assert len(plotted) + sum(map(len, rows)) == len(handwritten)
 
         # A label's patch may hide part of a ring, but never a zigzag or a dot.
@@ -227,17 +228,21 @@ class Strip:
                 is_hidden = "stall" in shape.style and shape in page.below_patch(label)
                 assert is_hidden, ("a label is crossed", label, shape)
 
+        # Some writing has to be on clear paper, with no mark of any kind or ink on it.
+        for shape in self.shapes:
+            struck = touched(shape, [*self.captions, *self.names])
+            assert not struck, ("writing is struck through", struck, shape)
+
     def holds(self, x, y):
         return x > MARGIN and self.top <= y <= self.bottom
 
     def is_clear(self, box):
-        """Whether a part of the plot has no writing, and no marks but dotted lines and rules."""
+        """Whether a part of the plot has no writing and no marks."""
         if not Box(self.axis, self.top, self.scale_edge, self.ground).holds(box):
             return False
         blank = [Writing("", self.ink, box.left, box.top, box)]
-        marks = [shape for shape in self.shapes if self.is_solid(shape)]
         is_written_on = any(line.box.overlaps(box) for line in self.writing)
-        return not is_written_on and not any(touched(shape, blank) for shape in marks)
+        return not is_written_on and not any(touched(shape, blank) for shape in self.shapes)
 
     def is_solid(self, shape):
         ink, kind = shape.style.split()

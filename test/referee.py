@@ -227,6 +227,13 @@ class Game:
         return found
 
 
+def typed_game(start, typed):
+    """The last move may be one that's refused."""
+    *moves, last = parse(typed)
+    is_legal = last in legal_moves(states_of(start, moves)[-1])
+    return Game(start, [*moves, last]) if is_legal else Game(start, moves, last)
+
+
 def place(turn):
     if turn in (WIDE_COLUMNS, WIDE_COLUMNS + 1):
         return f"at move {turn}"
@@ -336,7 +343,7 @@ def has_room_below(strip, x, bottom, caption):
 def check_rings(strip, rings):
     """Each ring is centered on its column, closely around its stones, with its caption by it."""
     drawn = sorted(strip.marks("stall"), key=middle)
-    captions = [label for label in strip.labels if not label.text.isdigit()]
+    captions = strip.captions
     assert len(drawn) == len(rings), rings
     assert sorted(label.text for label in captions) == sorted(text for text, _ in rings.values())
     for outline, (column, (text, heights)) in zip(drawn, sorted(rings.items())):
@@ -620,9 +627,7 @@ def check_storm(storm):
         games = [Game(start, moves) for moves in whole_games]
         if seed in MUCH_PLAYED:
             games += varied_games(start, rng)
-        for *moves, last in (parse(moves) for rare, moves in rare_games if rare == seed):
-            is_legal = last in legal_moves(states_of(start, moves)[-1])
-            games.append(Game(start, [*moves, last]) if is_legal else Game(start, moves, last))
+        games += [typed_game(start, moves) for rare, moves in rare_games if rare == seed]
         for game in games:
             typed = game.typed
             check_game(storm, game, inked)

@@ -1,0 +1,29 @@
+#!/usr/bin/env python3
+"""Has the referee check the built program, $PROGRAM, on games whose labels are crowded."""
+from concurrent.futures import ProcessPoolExecutor
+
+from referee import Storm, check_game, check_hinted_game, check_puzzle, typed_game
+
+GAMES = [
+    # A dotted or a dashed line is where the caption would go.
+    (Storm(1147), "CC B"),
+    (Storm(7096), "BBBB C"),
+    (Storm(12, 40), "AAA B"),
+    (Storm(591), "C A"),
+]
+
+
+def check(storm, typed):
+    """Looks at the solver's graph, the player's and the way home."""
+    try:
+        start, _, inked = check_puzzle(storm)
+        game = typed_game(start, typed)
+        check_game(storm, game, inked)
+        check_hinted_game(storm, game, 4)
+    except Exception as error:
+        raise AssertionError(f"in {storm}, with the moves '{typed}'") from error
+
+
+if __name__ == "__main__":
+    with ProcessPoolExecutor(4) as pool:
+        list(pool.map(check, *zip(*GAMES)))
