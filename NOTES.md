@@ -17,6 +17,7 @@
 9. A hint is true. If I go to its start and keep playing its next move, I win in exactly the number
    of moves that it gave, and nothing wins from there in fewer.
 10. With `--updraft N`, I play the seed's own stones, and start with exactly N.
+11. Apart from the paper's squares, no line or mark runs through a caption.
 
 ## Other rules
 ### The game
@@ -70,8 +71,9 @@
 - A ring may take in more than its stones. The one for an unpaid climb also encloses any stone at
   nearly the same height (storm 9, `CA`), and one at the far edge of a strip can cross the scale or
   "the total".
-- Heights read from left to right in the order of the moves. A caption is below its ring, unless that
-  place is taken.
+- Heights read from left to right in the order of the moves.
+- A caption is below its ring, unless that place is taken, even by a dotted or dashed line. Then it's
+  on the clear paper that's nearest to the ring's stones.
 - No writing is written over. A height, a letter or a caption that would touch other writing or a
   zigzag moves to a clear place nearby. A height or a letter may hide a little of a ring, or of a
   dotted or dashed line.

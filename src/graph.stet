@@ -16,6 +16,7 @@ const axis = paper.left + 3 * paper.square
 const far_edge = axis + turns_across * narrow_turn
 const scale_edge = far_edge + 2 * paper.square + 4  // This leaves room to label the last column.
 const headroom = 2 * paper.square
+const clearance = 2  // Writing that has no patch keeps this much more paper clear around it.
 
 // One row of a graph, from the turn `first`. A game that's too long for one goes on in the next.
 data Strip { first: Size, turn_width: Int, ground: Int, ink: Ink }
@@ -47,17 +48,23 @@ pub fn draw(game: Game, ink: Ink, edit top: Int, moves_before: Size = 0) -> Html
     marks.push(axes(strip, game.start().total, edit room))
     marks.push(stone_names(strip, game.clouds[first], rings, edit room))
 
-    for turn in first..last { marks.push(waits(strip, game, turn, edit room)) }
-    for turn in first..last { marks.push(zigzag(strip, game, turn, edit room)) }
-
-    // A height or a letter keeps clear of the zigzags. To stay by its stone, it hides a little of
-    // any dotted line or ring, so the rings are drawn below it but claim their room after it.
-    var labels = List<Html>()
-    if last > 0 and last == game.moves.size { labels.push(end_letters(strip, game, edit room)) }
+    var solid = List<Html>(), labels = List<Html>()
+    is_end = last > 0 and last == game.moves.size
+    if is_end { solid.push(waiting_dots(strip, game, edit room)) }
+    for turn in first..last { solid.push(zigzag(strip, game, turn, edit room)) }
+    if is_end { labels.push(end_letters(strip, game, edit room)) }
     labels.push(height_labels(strip, game, last, edit room))
+
+    // To stay by its stone, a height or a letter hides a little of any ring, or dotted or dashed
+    // line. So those are drawn below it, but claim their room after it.
+    marks.push(total_line(strip, game.start().total, edit room))
+    for turn in first..last { marks.push(waits(strip, game, turn, edit room)) }
+    marks.append(solid)
     for ring in rings { marks.push(outline(strip, ring, edit room)) }
     marks.append(labels)
-    for ring in rings { marks.push(caption(strip, ring, edit room)) }
+
+    // Captions lean to the right, so the last ring chooses first, or it could lose its place.
+    for ring in reverse rings { marks.push(caption(strip, ring, edit room)) }
     marks.push(ledger(strip, game, last, moves_before))
     top = ground + 7 * paper.square
   }
@@ -85,7 +92,6 @@ fn axes(strip: Strip, total: Int, edit room: Room) -> Html {
   var marks: List<Html> = [
     pen.line(origin, Point { ..ceiling, y: ceiling.y - 10 }, :ink, :light),
     pen.line(origin, Point { ..origin, x: far_edge }, :ink, :light),
-    pen.line(ceiling, Point { ..ceiling, x: far_edge }, :ink, :dashed),
     pen.write_in(title, title_area, 12, :ink),
   ]
 
@@ -98,6 +104,11 @@ fn axes(strip: Strip, total: Int, edit room: Room) -> Html {
   }
 
   "{marks}"
+}
+
+fn total_line(strip: Strip, total: Int, edit room: Room) -> Html {
+  ceiling = strip.point(strip.first, total)
+  stroke(ceiling, Point { ..ceiling, x: far_edge }, :ink, :dashed, edit room)
 }
 
 // Names the stones where their lines begin. Names keep clear of each other, and of a ring there.
@@ -150,14 +161,32 @@ fn spread(levels: [Int], gap: Int) -> List<Int> {
   List.filled_by(levels.size, at => (raised[at] + lowered[at]) / 2)
 }
 
-// A dotted line for each stone that hung still during a move, with a dot where the game ends.
+// The heights of the stones that hung still during a move.
+fn waiting_heights(game: Game, turn: Size) -> List<Size> {
+  var heights = List<Size>()
+  for stone, height in game.clouds[turn].heights {
+    if height > 1 and game.clouds[turn + 1].heights[stone] == height { heights.push(height) }
+  }
+
+  heights
+}
+
+// A dotted line for each stone that hung still during a move.
 fn waits(strip: Strip, game: Game, turn: Size, edit room: Room) -> Html {
   var marks = List<Html>()
-  for stone, height in game.clouds[turn].heights {
-    if height <= 1 or game.clouds[turn + 1].heights[stone] != height { continue }
-    to = strip.point(turn + 1, height)
-    marks.push(pen.line(strip.point(turn, height), to, strip.ink, :dotted))
-    if turn + 1 == game.moves.size { marks.push(dot(to, strip.ink, edit room)) }
+  for height in waiting_heights(game, turn) {
+    (from, to) = (strip.point(turn, height), strip.point(turn + 1, height))
+    marks.push(stroke(from, to, strip.ink, :dotted, edit room))
+  }
+
+  "{marks}"
+}
+
+// A dot where the game ends, for each stone that hung still during the last move.
+fn waiting_dots(strip: Strip, game: Game, edit room: Room) -> Html {
+  var marks = List<Html>()
+  for height in waiting_heights(game, game.moves.size - 1) {
+    marks.push(dot(strip.point(game.moves.size, height), strip.ink, edit room))
   }
 
   "{marks}"
@@ -171,9 +200,7 @@ fn zigzag(strip: Strip, game: Game, turn: Size, edit room: Room) -> Html {
   var marks = List<Html>()
   for stone, height in game.clouds[turn].heights {
     if after.heights[stone] == height { continue }
-    from = strip.point(turn, height)
-    room.reserve_line(from, to)
-    marks.push(pen.line(from, to, strip.ink))
+    marks.push(stroke(strip.point(turn, height), to, strip.ink, :firm, edit room))
   }
 
   is_freeze = game.moves[turn] is :freeze(_, _)
@@ -222,6 +249,11 @@ fn label_place(at: Point, height: Int, is_freeze: Bool) -> Point {
   if height % 2 == 0 { Point { x: at.x + 11, y: at.y - 3 } } else { Point { ..at, y: at.y + 14 } }
 }
 
+fn stroke(from: Point, to: Point, ink: Ink, weight: pen.Weight, edit room: Room) -> Html {
+  room.reserve_line(from, to)
+  pen.line(from, to, ink, weight)
+}
+
 fn dot(at: Point, ink: Ink, edit room: Room) -> Html {
   room.reserve_around(at, 2)
   "<circle class='{ink} firm' cx='{at.x}' cy='{at.y}' r='1.4'/>\n"
@@ -253,6 +285,11 @@ fn Ring.tall(self) -> F64 { F64(@low.y - @high.y) / 2.0 + 20.0 }
 
 // How far it reaches to each side.
 fn Ring.wide(self) -> F64 { 13.0 + @tall() / 6.0 }
+
+// The line through its stones.
+fn Ring.spine(self) -> Area {
+  Area { left: @high.x, top: @high.y, right: @low.x, bottom: @low.y }
+}
 
 // The outline spirals out by as much as a tenth.
 fn Ring.left(self) -> Int { @center().x - pen.pixels(1.1 * @wide()) }
@@ -301,11 +338,12 @@ fn outline(strip: Strip, ring: Ring, edit room: Room) -> Html {
 // It goes below its ring, to the right if it can. If all of that is taken, it goes as close to the
 // ring as there's room.
 fn caption(strip: Strip, ring: Ring, edit room: Room) -> Html {
-  wanted = pen.area(ring.caption, Point { x: ring.low.x + 38, y: ring.low.y + 40 }, 15)
+  words = pen.area(ring.caption, Point { x: ring.low.x + 38, y: ring.low.y + 40 }, 15)
+  wanted = words.grown(clearance, clearance)
   foot = pen.offset(ring.center(), 0.0, ring.tall())
   below = Area { left: foot.x - 44, top: foot.y + 6, right: foot.x + 44, bottom: foot.y + 22 }
-  place = room.try_place(wanted, foot, below) else room.place(wanted, ring.low, room.bounds)
-  pen.write_in(ring.caption, place, 15, strip.ink)
+  place = room.try_place(wanted, foot, below) else room.place_beside(wanted, ring.spine())
+  pen.write_in(ring.caption, words.centered_on(place.center()), 15, strip.ink)
 }
 
 // Three rows below the ground: the number of the move that reached each turn, that move, and what

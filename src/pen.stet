@@ -17,11 +17,20 @@ pub fn pixels(length: F64) -> Int { length.round().to_int() else panic("a length
 
 pub data Area { left: Int, top: Int, right: Int, bottom: Int }
 
+pub fn Area.around(at: Point, across: Int, down: Int) -> Area {
+  Area { left: at.x, top: at.y, right: at.x, bottom: at.y }.grown(across, down)
+}
+
 pub fn Area.center(self) -> Point { Point { x: (@left + @right) / 2, y: (@top + @bottom) / 2 } }
 
 pub fn Area.centered_on(self, at: Point) -> Area {
   (across, down) = (at.x - @center().x, at.y - @center().y)
   Area { left: @left + across, top: @top + down, right: @right + across, bottom: @bottom + down }
+}
+
+// The same area, with more on each side.
+pub fn Area.grown(self, across: Int, down: Int) -> Area {
+  Area { left: @left - across, top: @top - down, right: @right + across, bottom: @bottom + down }
 }
 
 pub fn Area.overlaps(self, other: Area) -> Bool {

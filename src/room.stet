@@ -9,8 +9,7 @@ pub fn Room.new(bounds: Area) -> Room { Room { bounds, taken: [] } }
 pub fn Room.reserve(edit self, area: Area) { @taken.push(area) }
 
 pub fn Room.reserve_around(edit self, at: Point, radius: Int) {
-  Point { x, y } = at
-  @reserve(Area { left: x - radius, top: y - radius, right: x + radius, bottom: y + radius })
+  @reserve(Area.around(at, radius, radius))
 }
 
 // A line takes up a small square at each pixel of its length.
@@ -30,18 +29,34 @@ pub fn Room.place(edit self, wanted: Area, near: Point, zone: Area) -> Area {
 
 // The same, for a zone that may be full.
 pub fn Room.try_place(edit self, wanted: Area, near: Point, zone: Area) -> Area? {
-  area = try @find(wanted, near, zone)
+  is_available = zone.has(wanted.center()) and @is_free(wanted)
+  area = if is_available { wanted } else { try @find(wanted, Area.around(near, 0, 0), zone) }
   @reserve(area)
   area
 }
 
-fn Room.find(self, wanted: Area, near: Point, zone: Area) -> Area? {
-  if zone.has(wanted.center()) and @is_free(wanted) { return wanted }
-  for distance in 0..(@bounds.right - @bounds.left) {
-    for across in reverse -distance..=distance {
-      down = distance - across.abs()
-      for y in [near.y - down, near.y + down] {
-        center = Point { x: near.x + across, y }
+// Reserves a free area of the wanted size, with as small a gap as it can between that and `mark`.
+// Going by its center would put a long label far above or below, when there's room alongside.
+pub fn Room.place_beside(edit self, wanted: Area, mark: Area) -> Area {
+  touching = mark.grown((wanted.right - wanted.left) / 2, (wanted.bottom - wanted.top) / 2)
+  area = @find(wanted, touching, @bounds) else panic("a strip has room for all of its labels")
+  @reserve(area)
+  area
+}
+
+// The free area of the wanted size whose center is in `zone`, and is nearest to any part of `near`.
+fn Room.find(self, wanted: Area, near: Area, zone: Area) -> Area? {
+  widest = max(near.left - zone.left, zone.right - near.right)
+  tallest = max(near.top - zone.top, zone.bottom - near.bottom)
+  for distance in 0..=(widest + tallest) {
+    for x in reverse (near.left - distance)..=(near.right + distance) {
+      down = distance - max(max(near.left - x, x - near.right), 0)
+      (top, bottom) = (near.top - down, near.bottom + down)
+
+      // Unless this column is new, only its two ends haven't been tried.
+      step = if down == 0 { 1 } else { bottom - top }
+      for y in top..=bottom by step {
+        center = Point { x, y }
         area = wanted.centered_on(center)
         if zone.has(center) and @is_free(area) { return area }
       }
@@ -68,4 +83,13 @@ test "a label keeps to its zone, even if the place that it wants is free" {
   wanted = Area { left: 40, top: 4, right: 60, bottom: 14 }
   expect room.place(wanted, wanted.center(), Area { ..room.bounds, right: 45 })
     == Area { ..wanted, left: 35, right: 55 }
+}
+
+test "a long label goes alongside a mark, and not beyond the lines above and below it" {
+  var room = Room(Area { left: 0, top: 0, right: 200, bottom: 100 })
+  mark = Area { left: 40, top: 40, right: 60, bottom: 60 }
+  room.reserve(mark)
+  for y in [35, 65] { room.reserve_line(Point { x: 0, y }, Point { x: 200, y }) }
+  expect room.place_beside(Area { left: 0, top: 0, right: 80, bottom: 10 }, mark)
+    == Area { left: 60, top: 36, right: 140, bottom: 46 }
 }
