@@ -245,6 +245,36 @@ test "a caption isn't written on a dotted or a dashed line" {
   }
 }
 
+// Each label that has a light line from it, and the point that the line leads to.
+fn leaders(svg: Str) -> List<(Written, Point)> {
+  labels = writing(svg)
+  svg.lines().filter_map(line => {
+    path = try line.strip_prefix("<path class='pencil light' d='M")
+    numbers = path.split_in(ascii_set("'Q ")).filter_map(word => word.to_int())
+    [x, y, _, _, end_x, end_y] = numbers else panic("a line has two ends and a bow")
+    label = labels.first_where(
+      near => near.top < F64(y) < near.bottom and near.left - 5.0 < F64(x) < near.right + 5.0
+    )
+    (label else panic("a leader starts at a label"), Point { x: end_x, y: end_y })
+  })
+}
+
+test "a name or a letter that's beside another stone's dot is joined to its own" {
+  // These graphs have their ground at 288, 300 and 276.
+  for (start, moves, expected) in [
+    (Cloud([54, 42, 43], 8), "A B C", "C 43 to 252 {288 - rise(43)}"),
+    (
+      Cloud([42, 36, 32, 55], 11),
+      "A D",
+      "B 36 to 252 {300 - rise(36)}, A 42 to 252 {300 - rise(42)}",
+    ),
+    (Cloud([32, 15, 16, 40], 9), "D A", "C to 348 {276 - rise(16)}"),
+  ] {
+    joined = leaders(plotted(start, moves)).map(((label, to)) => "{label.text} to {to.x} {to.y}")
+    expect joined.join(", ") == expected
+  }
+}
+
 type StartingHeight = Int where 3 <= it <= 60
 type StartingUpdraft = Int where 0 <= it <= 20
 
