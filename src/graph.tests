@@ -336,3 +336,41 @@ test "every caption and name is on clear paper, in any game" (
   svg = drawn(each_game(heights, updraft, seed))
   expect struck(svg, writing(svg).filter(line => line.is_caption() or line.is_name())) == []
 }
+
+// Checks the names or the letters of a strip, lowest first, against the cloud that they stand for.
+fn expect_own_dots(strip: Str, labels: [Written], cloud: Cloud) {
+  ground = inked_points(strip, "light")[0].1  // The axis is drawn first, from the ground up.
+  levels = cloud.heights.filter(height => height > 1).sorted().map(h => ground - F64(rise(h)))
+  expect labels.map(label => ground - F64(rise(cloud.heights[label.text[0] - 'A']))) == levels
+
+  joined = leaders(strip)
+  for index, label in labels {
+    gaps = levels.map(level => (level - (label.top + label.bottom) / 2.0).abs())
+    ends = joined.filter(((from, _)) => from == label).map(((_, to)) => F64(to.y))
+    expect ends == [] or ends == [levels[index]]
+    if gaps.any(gap => gaps[index] - gap > 4.0) { expect ends.size == 1 }
+    if gaps[index] <= 3.0 { expect ends == [] }
+  }
+}
+
+test "no name or letter is left beside another stone's dot, in any strip of any game" (
+  heights: [StartingHeight; 4],
+  updraft: StartingUpdraft,
+  seed: Int,
+) {
+  game = each_game(heights, updraft, seed)
+  svg = drawn(game)
+
+  // A strip's plot ends where its rows begin, and begins with its axis.
+  pieces = svg.split_text("<g class='ink hand' role='img' aria-label='no.'").list()
+  for index, piece in pieces[..pieces.size - 1] {
+    strip = piece[(piece.find_bytes("<path class='ink light'") else panic("it has an axis"))..]
+    labels = writing(strip).sorted_by(line => -line.bottom)
+    expect_own_dots(strip, labels.filter(line => line.is_name()), game.clouds[30 * index])
+    if index == pieces.size - 2 and not game.moves.is_empty() {
+      expect_own_dots(strip, labels.filter(line => line.text is "A" | "B" | "C" | "D"), game.end())
+    }
+
+    expect crossed(strip, "light") == []
+  }
+}

@@ -35,6 +35,8 @@ Storm 155: A 40, B 47, C 13, D 28, updraft 1.
 Storm 230: A 28, B 36, C 57, updraft 18.
 Storm 236: A 34, B 60, C 50, updraft 0.
 Storm 258: A 3, B 17, C 25, D 60, updraft 5.
+Storm 316: A 42, B 36, C 32, D 55, updraft 11.
+Storm 319: A 54, B 42, C 43, updraft 8.
 Storm 343: A 42, B 21, C 57, D 30, updraft 13.
 Storm 393: A 27, B 24, C 28, updraft 17.
 Storm 591: A 55, B 24, C 5, updraft 12.
@@ -42,5 +44,6 @@ Storm 1147: A 24, B 49, C 6, updraft 17.
 Storm 1152: A 53, B 25, C 10, D 42, updraft 19.
 Storm 1469: A 15, B 6, C 4, updraft 18.
 Storm 7096: A 29, B 56, C 57, updraft 0.
+Storm 371056: A 32, B 15, C 16, D 40, updraft 9.
 Storm -9223372036854775808: A 17, B 16, C 45, D 38, updraft 0.
 Storm 9223372036854775807: A 8, B 30, C 5, updraft 1.

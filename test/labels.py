@@ -10,6 +10,10 @@ GAMES = [
     (Storm(7096), "BBBB C"),
     (Storm(12, 40), "AAA B"),
     (Storm(591), "C A"),
+    # A name or a letter is beside another stone's dot.
+    (Storm(319), "A B C"),
+    (Storm(316), "A D"),
+    (Storm(371056), "D A"),
 ]
 
 

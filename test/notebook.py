@@ -261,6 +261,10 @@ class Strip:
     def y(self, height):
         return self.ground - round(self.doubling * math.log2(height))
 
+    def crossed_by(self, kind):
+        shapes = [shape for shape in self.shapes if shape.style == f"{self.ink} {kind}"]
+        return [line for shape in shapes for line in touched(shape, self.writing)]
+
     def marks(self, kind):
         style = f"{self.ink} {kind}"
         return sorted(shape.points for shape in self.shapes if shape.style == style)

@@ -299,6 +299,22 @@ def check_letters(strip, column, stones):
         assert letter.box.distance(*dot) < 20, letter
 
 
+def check_leaders(strip, first, last):
+    """A name or a letter that's by another stone's dot has a light line to its own."""
+    leaders = strip.marks("light")
+    for labels, column, state in (strip.names, 0, first), (strip.letters, len(strip.moves), last):
+        dots = {stone: (strip.x(column), strip.y(height)) for stone, height in aloft(state).items()}
+        for label in labels:
+            dot, level = dots[label.text[0]], (label.box.top + label.box.bottom) / 2
+            nearer_by = abs(level - dot[1]) - min(abs(level - y) for _, y in dots.values())
+            own = [line for line in leaders if label.box.distance(*line[0]) < 5 and line[1] == dot]
+            # The hand's tremor decides a close call, which may have a leader.
+            assert len(own) == (nearer_by > 4) or 2 < nearer_by <= 4, (label, nearer_by, own)
+            leaders = [line for line in leaders if line not in own]
+    assert not leaders, ("a leader joins no label to its dot", leaders)
+    assert not strip.crossed_by("light")
+
+
 def check_lines(strip, states, moves, is_last):
     """Compares every line, dot and label in a strip with the part of the game that it shows."""
     firm = [[(strip.x(0), strip.y(height))] for height in aloft(states[0]).values()]
@@ -374,6 +390,7 @@ def check_graph(strips, game, moves_before=0):
         is_last = strip is strips[-1]
         check_lines(strip, states, moves, is_last)
         check_letters(strip, len(moves), aloft(game.end) if is_last and moves else {})
+        check_leaders(strip, states[0], states[-1])
 
         # A turn that two strips share is circled in the first.
         turns = [turn for turn in rings if turn <= first + COLUMNS]
