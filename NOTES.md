@@ -18,6 +18,7 @@
    of moves that it gave, and nothing wins from there in fewer.
 10. With `--updraft N`, I play the seed's own stones, and start with exactly N.
 11. Apart from the paper's squares, no line or mark runs through a caption.
+12. I can tell which stone each name and end letter belongs to.
 
 ## Other rules
 ### The game
@@ -65,6 +66,11 @@
 - Every graph numbers its moves. The way home's numbers go on from the moves that are kept.
 - Where the player's graph ends, each aloft stone has its letter by its dot. Crowded letters are
   stacked in the order of their heights. With no moves, the names at the start do that job.
+- Crowded names are stacked in order too. If the middle of a name or an end letter is nearer the level
+  of another aloft stone's dot than its own, by more than 4 pixels, a leader joins it to its own dot.
+  That's a short, light line in the graph's ink, which crosses no writing. A label that's within half
+  a pixel of needing one has one too, as the handwriting shakes by that much. No other label does.
+  A stack with a leader stands further from its dots, so that the line shows.
 - Every stall is circled, and so is a climb that the player asked for and the updraft couldn't pay.
 - A turn has at most one ring. A climb that's refused in a stall gets just the stall's, and a turn
   that two strips share is circled in the first.

@@ -113,19 +113,46 @@ fn total_line(strip: Strip, total: Int, edit room: Room) -> Html {
 
 // Names the stones where their lines begin. Names keep clear of each other, and of a ring there.
 fn stone_names(strip: Strip, cloud: Cloud, rings: [Ring], edit room: Room) -> Html {
-  var right = axis - 8
+  stones = lowest_first(cloud)
+  dots = stones.map(stone => strip.point(strip.first, cloud.heights[stone]))
+  baselines = stack_up(dots.map(start => start.y + 5), 14)
+  led = strays(baselines, 13, dots)
+  var right = axis - if led.is_empty() { 8 } else { 17 }
   for ring in rings { right = min(right, ring.left() - 4) }
-  var marks = List<Html>(), lowest_free = strip.ground
-  for stone in lowest_first(cloud) {
-    start = strip.point(strip.first, cloud.heights[stone])
-    y = min(start.y + 5, lowest_free)
-    name = "{notation.letter(stone)} {cloud.heights[stone]}"
-    marks.push(pen.write(name, Point { x: right, y }, 13, strip.ink, :right))
-    marks.push(dot(start, strip.ink, edit room))
-    lowest_free = y - 14
+  var marks = List<Html>()
+  for index, y in baselines {
+    marks.push(
+      pen.write(name_of(stones[index], cloud), Point { x: right, y }, 13, strip.ink, :right)
+    )
+    marks.push(dot(dots[index], strip.ink, edit room))
+    if led.has(index) {
+      marks.push(
+        stroke(Point { x: right + 2, y: y - 5 }, dots[index], strip.ink, :light, edit room)
+      )
+    }
   }
 
   "{marks}"
+}
+
+fn name_of(stone: Stone, cloud: Cloud) -> Text { "{notation.letter(stone)} {cloud.heights[stone]}" }
+
+// Which labels of a stack need a leader, a light line to their own dot. They're those whose middle
+// is nearer another dot's level, by more than 4 pixels. The hand's tremor can move a middle by half
+// a pixel, so a close call gets its leader.
+fn strays(baselines: [Int], size: Int, dots: [Point]) -> List<Size> {
+  var found = List<Size>()
+  for index, baseline in baselines {
+    is_stray = [-0.5, 0.5].any(tremor => {
+      middle = F64(baseline) - pen.capital_height(size) / 2.0 + tremor
+      gaps = dots.map(at => (F64(at.y) - middle).abs())
+      gaps.any(gap => gaps[index] - gap > 4.0)
+    })
+
+    if is_stray { found.push(index) }
+  }
+
+  found
 }
 
 // The stones that are aloft.
@@ -140,23 +167,44 @@ fn lowest_first(cloud: Cloud) -> List<Stone> {
 fn end_letters(strip: Strip, game: Game, edit room: Room) -> Html {
   stones = lowest_first(game.end())
   dots = stones.map(stone => strip.point(game.moves.size, game.end().heights[stone]))
-  x = strip.x(game.moves.size) + if game.moves.last() is some(:freeze(_, _)) { 15 } else { 9 }
+  baselines = spread(dots.map(end => end.y + 4), 14)
+  led = strays(baselines, 12, dots)
+  is_freeze = game.moves.last() is some(:freeze(_, _))
+  x = strip.x(game.moves.size) + letter_offset(is_freeze, not led.is_empty())
   var marks = List<Html>()
-  for index, y in spread(dots.map(end => end.y), 14) {
+  for index, y in baselines {
     letter = "{notation.letter(stones[index])}"
-    wanted = pen.area(letter, Point { x, y: y + 4 }, 12)
-    place = room.place(wanted, dots[index], room.bounds)
+    place = room.place(pen.area(letter, Point { x, y }, 12), dots[index], room.bounds)
     marks.push("{patch(place)}{pen.write_in(letter, place, 12, strip.ink)}")
+    if led.has(index) {
+      marks.push(
+        stroke(Point { x: place.left, y: y - 4 }, dots[index], strip.ink, :light, edit room)
+      )
+    }
   }
 
   "{marks}"
 }
 
+// How far the letters stand from their dots, so as to clear a snowflake and let a leader show.
+table letter_offset(is_freeze: Bool, has_leaders: Bool) -> Int {
+  false | false => 9
+  false | true  => 17
+  true  | false => 15
+  true  | true  => 21
+}
+
+// Moves levels up, lowest first, until they're `gap` apart.
+fn stack_up(take levels: List<Int>, gap: Int) -> List<Int> {
+  for at in 1..levels.size { levels[at] = min(levels[at], levels[at - 1] - gap) }
+  levels
+}
+
 // Moves levels, lowest first, until they're `gap` apart. Each goes halfway between where those
 // below would push it and where those above would, so a crowd stays centered.
 fn spread(levels: [Int], gap: Int) -> List<Int> {
-  var raised = copy levels, lowered = copy levels
-  for at in 1..levels.size { raised[at] = min(raised[at], raised[at - 1] - gap) }
+  raised = stack_up(levels, gap)
+  var lowered = copy levels
   for at in reverse 1..levels.size { lowered[at - 1] = max(lowered[at - 1], lowered[at] + gap) }
   List.filled_by(levels.size, at => (raised[at] + lowered[at]) / 2)
 }

@@ -81,6 +81,8 @@ pub fn width(text: Str, size: Int) -> F64 {
   F64(text.char_list().sum(symbol => advance(symbol)) * size) / glyph_size
 }
 
+pub fn capital_height(size: Int) -> F64 { F64(15 * size) / glyph_size }
+
 // Writes one line. Its label carries the words, for screen readers and for searching the file.
 pub fn write(text: Str, at: Point, size: Int, ink: Ink, anchor: Anchor = :left) -> Html {
   var tremor = tremor_at(at), letters = List<Html>(), x = 0
