@@ -57,6 +57,11 @@ test "a climb that the updraft can't pay for is circled, and other refusals aren
   expect plotted(Cloud([27, 10], 0), "C").count("pencil stall") == 0
 }
 
+test "an unpaid climb's caption names its stone, though a neighbor is as near" {
+  expect plotted(Cloud([17, 37, 28], 5), "CA").contains("aria-label='A needs 35'")
+  expect plotted(Cloud([58, 59, 52], 7), "C AA B").contains("aria-label='B needs 119'")
+}
+
 test "a stall where two strips meet is circled once" {
   // C lands in 30 moves, which gives the updraft too little to lift A or B.
   large = (1 << 30) + 1
