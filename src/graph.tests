@@ -53,7 +53,7 @@ test "each stall is circled, even one that the freeze rescues" {
 
 test "a climb that the updraft can't pay for is circled, and other refusals aren't" {
   svg = plotted(Cloud([27, 10], 0), "A")
-  expect svg.count("pencil stall") == 1 and svg.contains("aria-label='needs 55'")
+  expect svg.count("pencil stall") == 1 and svg.contains("aria-label='A needs 55'")
   expect plotted(Cloud([27, 10], 0), "C").count("pencil stall") == 0
 }
 
@@ -378,4 +378,21 @@ test "no name or letter is left beside another stone's dot, in any strip of any 
 
     expect crossed(strip, "light") == []
   }
+}
+
+test "a caption asks for just the climb that was refused, by its stone and its cost, in any game" (
+  heights: [StartingHeight; 4],
+  updraft: StartingUpdraft,
+  seed: Int,
+) {
+  game = each_game(heights, updraft, seed)
+  var expected = List<Text>()
+  end = game.end()
+  if game.refused?.move is some(:step(stone)) and end.is_aloft(stone) and not end.is_stalled() {
+    height = end.heights[stone]
+    expected.push("{Char("ABCD"[stone])} needs {3 * height + 1 - height}")
+  }
+
+  captions = writing(drawn(game)).filter(line => line.is_caption()).map(line => line.text)
+  expect captions.filter(text => text != "stalled") == expected
 }

@@ -29,9 +29,11 @@ Storm 27: A 5, B 38, C 57, updraft 12.
 Storm 28: A 20, B 31, C 40, updraft 18.
 Storm 29: A 40, B 41, C 18, D 32, updraft 11.
 Storm 30: A 13, B 18, C 49, updraft 18.
+Storm 40: A 14, B 57, C 36, updraft 7.
 Storm 42: A 47, B 44, C 52, updraft 15.
 Storm 64: A 50, B 17, C 43, updraft 4.
 Storm 155: A 40, B 47, C 13, D 28, updraft 1.
+Storm 178: A 58, B 59, C 52, updraft 7.
 Storm 230: A 28, B 36, C 57, updraft 18.
 Storm 236: A 34, B 60, C 50, updraft 0.
 Storm 258: A 3, B 17, C 25, D 60, updraft 5.

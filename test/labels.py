@@ -14,6 +14,11 @@ GAMES = [
     (Storm(319), "A B C"),
     (Storm(316), "A D"),
     (Storm(371056), "D A"),
+    # Another stone is as near to the caption as the one that can't climb.
+    (Storm(9), "CA"),
+    (Storm(178), "C AA B"),
+    # A stall's caption wants the place below the next ring.
+    (Storm(40), "A CC AA CCC AA CCCC A+B C"),
 ]
 
 

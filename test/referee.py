@@ -182,7 +182,7 @@ class Game:
         """Maps each turn that should be circled to its caption and the heights in the ring."""
         rings = {}
         if height := aloft(self.end).get(self.refused):
-            rings[len(self.moves)] = (f"needs {3 * height + 1 - height}", [height])
+            rings[len(self.moves)] = (f"{self.refused} needs {3 * height + 1 - height}", [height])
         for turn, state in enumerate(self.states):
             if is_stalled(state):
                 rings[turn] = ("stalled", list(aloft(state).values()))
