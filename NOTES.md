@@ -18,7 +18,7 @@
    of moves that it gave, and nothing wins from there in fewer.
 10. With `--updraft N`, I play the seed's own stones, and start with exactly N.
 11. Apart from the paper's squares, no line or mark runs through a caption.
-12. I can tell which stone each name and end letter belongs to.
+12. I can tell which stone each name, end letter and unpaid climb belongs to.
 
 ## Other rules
 ### The game
@@ -72,6 +72,7 @@
   a pixel of needing one has one too, as the handwriting shakes by that much. No other label does.
   A stack with a leader stands further from its dots, so that the line shows.
 - Every stall is circled, and so is a climb that the player asked for and the updraft couldn't pay.
+  A stall's caption is "stalled", and a climb's has its stone and its cost, as in "A needs 35".
 - A turn has at most one ring. A climb that's refused in a stall gets just the stall's, and a turn
   that two strips share is circled in the first.
 - A ring may take in more than its stones. The one for an unpaid climb also encloses any stone at

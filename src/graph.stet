@@ -358,7 +358,8 @@ fn stalls(strip: Strip, game: Game, last: Size) -> List<Ring> {
       rings.push(strip.ring(turn, cloud.heights.filter(height => height > 1), "stalled"))
     } else if turn == game.moves.size and game.refused?.reason is some(:weak_updraft(stone)) {
       height = cloud.heights[stone]
-      rings.push(strip.ring(turn, [height], "needs {rules.climb_cost(height)}"))
+      need = "{notation.letter(stone)} needs {rules.climb_cost(height)}"
+      rings.push(strip.ring(turn, [height], need))
     }
   }
 
