@@ -250,6 +250,18 @@ test "a caption isn't written on a dotted or a dashed line" {
   }
 }
 
+test "a caption stays by its ring, even in a crowd at the far edge" {
+  (start, moves) = each(
+    (Cloud([46, 40, 29, 17], 4), "BB AA B A DDD BB DD B D B DD B DDD CC D C AA CC A"),
+    (Cloud([14, 36, 31], 40), "A B AAA BBBBB AA B AA BBBBB CC AAA A+C BBB A"),
+    (Cloud([60, 29, 50], 18), "A C A BB AAA BB A BB AAA"),
+  )
+
+  svg = plotted(start, moves)
+  caption = writing(svg).first_where(line => line.is_caption()) else panic("a climb is refused")
+  expect inked_points(svg, "stall").any(((x, y)) => caption.is_within(24.0, x, y))
+}
+
 // Each label that has a light line from it, and the point that the line leads to.
 fn leaders(svg: Str) -> List<(Written, Point)> {
   labels = writing(svg)
