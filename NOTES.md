@@ -80,7 +80,8 @@
   "the total".
 - Heights read from left to right in the order of the moves.
 - A caption is below its ring, unless that place is taken, even by a dotted or dashed line. Then it's
-  on the clear paper that's nearest to the ring's stones.
+  on the clear paper that's nearest to the ring's stones. If there's none by the ring at its full
+  size, it's written smaller, down to the size of a height.
 - No writing is written over. A height, a letter or a caption that would touch other writing or a
   zigzag moves to a clear place nearby. A height or a letter may hide a little of a ring, or of a
   dotted or dashed line.

@@ -385,14 +385,21 @@ fn outline(strip: Strip, ring: Ring, edit room: Room) -> Html {
 }
 
 // It goes below its ring, to the right if it can. If all of that is taken, it goes as close to the
-// ring as there's room.
+// ring's stones as there's room. It's written smaller before it's moved far from them.
 fn caption(strip: Strip, ring: Ring, edit room: Room) -> Html {
-  words = pen.area(ring.caption, Point { x: ring.low.x + 38, y: ring.low.y + 40 }, 15)
-  wanted = words.grown(clearance, clearance)
   foot = pen.offset(ring.center(), 0.0, ring.tall())
   below = Area { left: foot.x - 44, top: foot.y + 6, right: foot.x + 44, bottom: foot.y + 22 }
-  place = room.try_place(wanted, foot, below) else room.place_beside(wanted, ring.spine())
-  pen.write_in(ring.caption, words.centered_on(place.center()), 15, strip.ink)
+  for (size, max_gap) in [(15, 36), (13, 36), (11, 36), (11, paper.width)] {
+    words = pen.area(ring.caption, Point { x: ring.low.x + 38, y: ring.low.y + 40 }, size)
+    wanted = words.grown(clearance, clearance)
+    found =
+      room.try_place(wanted, foot, below) else room.try_place_beside(wanted, ring.spine(), max_gap)
+    if found is some(place) {
+      return pen.write_in(ring.caption, words.centered_on(place.center()), size, strip.ink)
+    }
+  }
+
+  panic("a strip has room for all of its labels")
 }
 
 // Three rows below the ground: the number of the move that reached each turn, that move, and what

@@ -37,18 +37,26 @@ pub fn Room.try_place(edit self, wanted: Area, near: Point, zone: Area) -> Area?
 
 // Reserves a free area of the wanted size, with as small a gap as it can between that and `mark`.
 // Going by its center would put a long label far above or below, when there's room alongside.
-pub fn Room.place_beside(edit self, wanted: Area, mark: Area) -> Area {
+// Returns none if that gap would be more than `max_gap`.
+pub fn Room.try_place_beside(edit self, wanted: Area, mark: Area, max_gap: Int) -> Area? {
   touching = mark.grown((wanted.right - wanted.left) / 2, (wanted.bottom - wanted.top) / 2)
-  area = @find(wanted, touching, @bounds) else panic("a strip has room for all of its labels")
+  area = try @find(wanted, touching, @bounds, max_gap)
   @reserve(area)
   area
 }
 
 // The free area of the wanted size whose center is in `zone`, and is nearest to any part of `near`.
-fn Room.find(self, wanted: Area, near: Area, zone: Area) -> Area? {
+// A distance is the sum of how far it is across and down.
+fn Room.find(
+  self,
+  wanted: Area,
+  near: Area,
+  zone: Area,
+  max_distance: Int = Int.max_value(),
+) -> Area? {
   widest = max(near.left - zone.left, zone.right - near.right)
   tallest = max(near.top - zone.top, zone.bottom - near.bottom)
-  for distance in 0..=(widest + tallest) {
+  for distance in 0..=min(widest + tallest, max_distance) {
     for x in reverse (near.left - distance)..=(near.right + distance) {
       down = distance - max(max(near.left - x, x - near.right), 0)
       (top, bottom) = (near.top - down, near.bottom + down)
@@ -90,6 +98,14 @@ test "a long label goes alongside a mark, and not beyond the lines above and bel
   mark = Area { left: 40, top: 40, right: 60, bottom: 60 }
   room.reserve(mark)
   for y in [35, 65] { room.reserve_line(Point { x: 0, y }, Point { x: 200, y }) }
-  expect room.place_beside(Area { left: 0, top: 0, right: 80, bottom: 10 }, mark)
+  expect room.try_place_beside(Area { left: 0, top: 0, right: 80, bottom: 10 }, mark, 100)
     == Area { left: 60, top: 36, right: 140, bottom: 46 }
+}
+
+test "a label gets no place beside a mark if the gap would be too wide" {
+  var room = Room(Area { left: 0, top: 0, right: 200, bottom: 10 })
+  room.reserve(Area { ..room.bounds, right: 50 })
+  (wanted, mark) = (Area { ..room.bounds, right: 80 }, Area { ..room.bounds, right: 20 })
+  expect room.try_place_beside(wanted, mark, 29) is none
+  expect room.try_place_beside(wanted, mark, 30) == Area { ..wanted, left: 50, right: 130 }
 }
