@@ -262,6 +262,16 @@ test "a caption stays by its ring, even in a crowd at the far edge" {
   expect inked_points(svg, "stall").any(((x, y)) => caption.is_within(24.0, x, y))
 }
 
+test "the total isn't crossed out by a ring or a snowflake" {
+  (start, moves) = each(
+    (Cloud([16, 18, 59], 19), "AA BB A BBBBB A BB B+C"),
+    (Cloud([46, 27, 34, 42], 40), "CADADDDDCCCCCDBCCDDCBCAAACCBC A+B"),
+  )
+
+  on_marks = crossed(plotted(start, moves), each("stall", "freeze"))
+  expect on_marks.filter(text => text.starts_with("the total")) == []
+}
+
 // Each label that has a light line from it, and the point that the line leads to.
 fn leaders(svg: Str) -> List<(Written, Point)> {
   labels = writing(svg)
