@@ -364,6 +364,41 @@ test "every caption and name is on clear paper, in any game" (
   expect struck(svg, writing(svg).filter(line => line.is_caption() or line.is_name())) == []
 }
 
+// Each strip's plot, which begins with its axis and ends where its rows begin.
+fn plots(svg: Str) -> List<Text> {
+  pieces = svg.split_text("<g class='ink hand' role='img' aria-label='no.'").list()
+  pieces[..pieces.size - 1].map(
+    piece => "{piece[(piece.find_bytes("<path class='ink light'") else panic("it has an axis"))..]}"
+  )
+}
+
+fn expect_clear_totals(game: Game) {
+  for strip in plots(drawn(game)) {
+    totals = writing(strip).filter(line => line.text == "the total, {game.start().total}")
+    [total] = totals else panic("each strip has its total once")
+    dashes = inked_points(strip, "dashed")
+    expect 0.0 < dashes[0].1 - total.bottom < 10.0
+    expect dashes[0].0 < total.left and total.right < dashes[dashes.size - 1].0
+    expect struck(strip, totals) == []
+    expect overwritten(strip) == []
+  }
+}
+
+test "the total is on clear paper just above its line, in any strip of any game" (
+  heights: [StartingHeight; 4],
+  updraft: StartingUpdraft,
+  seed: Int,
+) {
+  expect_clear_totals(each_game(heights, updraft, seed))
+}
+
+test "the total is on clear paper, whichever turn a stone comes up to its line" {
+  // A falls, and then freezes to B to make one stone that's nearly the whole total, and stalls.
+  falls = each(0..=31)
+  start = Cloud([2 << falls, (1 << 40) + 1], 0)
+  expect_clear_totals(play(start, notation.parse("{"A".repeat(falls)} A+B")))
+}
+
 // Checks the names or the letters of a strip, lowest first, against the cloud that they stand for.
 fn expect_own_dots(strip: Str, labels: [Written], cloud: Cloud) {
   ground = inked_points(strip, "light")[0].1  // The axis is drawn first, from the ground up.
@@ -386,15 +421,11 @@ test "no name or letter is left beside another stone's dot, in any strip of any 
   seed: Int,
 ) {
   game = each_game(heights, updraft, seed)
-  svg = drawn(game)
-
-  // A strip's plot ends where its rows begin, and begins with its axis.
-  pieces = svg.split_text("<g class='ink hand' role='img' aria-label='no.'").list()
-  for index, piece in pieces[..pieces.size - 1] {
-    strip = piece[(piece.find_bytes("<path class='ink light'") else panic("it has an axis"))..]
+  strips = plots(drawn(game))
+  for index, strip in strips {
     labels = writing(strip).sorted_by(line => -line.bottom)
     expect_own_dots(strip, labels.filter(line => line.is_name()), game.clouds[30 * index])
-    if index == pieces.size - 2 and not game.moves.is_empty() {
+    if index == strips.size - 1 and not game.moves.is_empty() {
       expect_own_dots(strip, labels.filter(line => line.text is "A" | "B" | "C" | "D"), game.end())
     }
 

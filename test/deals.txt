@@ -29,6 +29,7 @@ Storm 27: A 5, B 38, C 57, updraft 12.
 Storm 28: A 20, B 31, C 40, updraft 18.
 Storm 29: A 40, B 41, C 18, D 32, updraft 11.
 Storm 30: A 13, B 18, C 49, updraft 18.
+Storm 37: A 16, B 18, C 59, updraft 19.
 Storm 40: A 14, B 57, C 36, updraft 7.
 Storm 42: A 47, B 44, C 52, updraft 15.
 Storm 64: A 50, B 17, C 43, updraft 4.
@@ -46,6 +47,7 @@ Storm 1147: A 24, B 49, C 6, updraft 17.
 Storm 1152: A 53, B 25, C 10, D 42, updraft 19.
 Storm 1469: A 15, B 6, C 4, updraft 18.
 Storm 7096: A 29, B 56, C 57, updraft 0.
+Storm 8324: A 46, B 27, C 34, D 42, updraft 16.
 Storm 371056: A 32, B 15, C 16, D 40, updraft 9.
 Storm -9223372036854775808: A 17, B 16, C 45, D 38, updraft 0.
 Storm 9223372036854775807: A 8, B 30, C 5, updraft 1.

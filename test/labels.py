@@ -19,6 +19,9 @@ GAMES = [
     (Storm(178), "C AA B"),
     # A stall's caption wants the place below the next ring.
     (Storm(40), "A CC AA CCC AA CCCC A+B C"),
+    # A ring and a snowflake are where the total would go.
+    (Storm(37), "AA BB A BBBBB A BB B+C"),
+    (Storm(8324, 40), "CADADDDDCCCCCDBCCDDCBCAAACCBC A+B"),
 ]
 
 

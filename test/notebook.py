@@ -198,8 +198,10 @@ class Strip:
         for power, y in enumerate(ticks):
             label = the_one(line for line in printed if line.x > far_edge and abs(line.y - y) < 4)
             assert label.text == str(2**power) and y == self.y(2**power), label
-        self.total = the_one(int(line.text[11:]) for line in printed if "the total, " in line.text)
+        total = the_one(line for line in printed if "the total, " in line.text)
+        self.total = int(total.text[11:])
         assert self.ceiling == self.y(self.total), self.total
+        assert widened(Box(self.axis, self.top, far_edge, self.ceiling)).holds(total.box), total
         assert len(printed) == len(ticks) + 4, "there's more than the scale, total and row titles"
 
         handwritten = [line for line in writing if line.ink != "ink"]
@@ -230,7 +232,7 @@ class Strip:
 
         # Some writing has to be on clear paper, with no mark of any kind or ink on it.
         for shape in self.shapes:
-            struck = touched(shape, [*self.captions, *self.names])
+            struck = touched(shape, [*self.captions, *self.names, total])
             assert not struck, ("writing is struck through", struck, shape)
 
     def holds(self, x, y):
