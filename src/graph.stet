@@ -45,7 +45,7 @@ pub fn draw(game: Game, ink: Ink, edit top: Int, moves_before: Size = 0) -> Html
     last = min(first + turns_across, game.moves.size)
     rings = stalls(strip, game, last)
     var room = Room(plot_area(strip, game.start().total))
-    marks.push(axes(strip, game.start().total, edit room))
+    marks.push(axes(strip, game.start().total))
     marks.push(stone_names(strip, game.clouds[first], rings, edit room))
 
     var solid = List<Html>(), labels = List<Html>()
@@ -65,6 +65,9 @@ pub fn draw(game: Game, ink: Ink, edit top: Int, moves_before: Size = 0) -> Html
 
     // Captions lean to the right, so the last ring chooses first, or it could lose its place.
     for ring in reverse rings { marks.push(caption(strip, ring, edit room)) }
+
+    // The total can go anywhere along its line, so it chooses last.
+    marks.push(total_label(strip, game.start().total, edit room))
     marks.push(ledger(strip, game, last, moves_before))
     top = ground + 7 * paper.square
   }
@@ -82,17 +85,12 @@ fn plot_area(strip: Strip, total: Int) -> Area {
   }
 }
 
-fn axes(strip: Strip, total: Int, edit room: Room) -> Html {
+fn axes(strip: Strip, total: Int) -> Html {
   origin = strip.point(strip.first, 1)
   ceiling = strip.point(strip.first, total)
-  title = "the total, {total}"
-  title_x = far_edge - pen.pixels(pen.width(title, 12) / 2.0)
-  title_area = pen.area(title, Point { x: title_x, y: ceiling.y - 6 }, 12)
-  room.reserve(title_area)
   var marks: List<Html> = [
     pen.line(origin, Point { ..ceiling, y: ceiling.y - 10 }, :ink, :light),
     pen.line(origin, Point { ..origin, x: far_edge }, :ink, :light),
-    pen.write_in(title, title_area, 12, :ink),
   ]
 
   var height = 1
@@ -109,6 +107,18 @@ fn axes(strip: Strip, total: Int, edit room: Room) -> Html {
 fn total_line(strip: Strip, total: Int, edit room: Room) -> Html {
   ceiling = strip.point(strip.first, total)
   stroke(ceiling, Point { ..ceiling, x: far_edge }, :ink, :dashed, edit room)
+}
+
+// It's just above the total's line, as near to the far end as there's room.
+fn total_label(strip: Strip, total: Int, edit room: Room) -> Html {
+  text = "the total, {total}"
+  x = far_edge - pen.pixels(pen.width(text, 12) / 2.0)
+  words = pen.area(text, Point { x, y: strip.point(strip.first, total).y - 6 }, 12)
+  along_line = Area { ..Area.around(words.center(), 0, 0), left: axis }
+
+  // The space at each end keeps it from reading as part of a height or a caption.
+  place = room.place(words.grown(8, clearance), words.center(), along_line)
+  pen.write_in(text, words.centered_on(place.center()), 12, :ink)
 }
 
 // Names the stones where their lines begin. Names keep clear of each other, and of a ring there.
@@ -163,7 +173,8 @@ fn lowest_first(cloud: Cloud) -> List<Stone> {
 }
 
 // Each aloft stone's letter, to the right of the dot where the game ends. Where dots are close
-// together, their letters are stacked in the same order.
+// together, their letters are stacked in the same order. Only dots, snowflakes and splashes have
+// claimed any room that far right, so a letter never has to move from its place in the stack.
 fn end_letters(strip: Strip, game: Game, edit room: Room) -> Html {
   stones = lowest_first(game.end())
   dots = stones.map(stone => strip.point(game.moves.size, game.end().heights[stone]))
@@ -174,7 +185,8 @@ fn end_letters(strip: Strip, game: Game, edit room: Room) -> Html {
   var marks = List<Html>()
   for index, y in baselines {
     letter = "{notation.letter(stones[index])}"
-    place = room.place(pen.area(letter, Point { x, y }, 12), dots[index], room.bounds)
+    place = pen.area(letter, Point { x, y }, 12)
+    room.reserve(place)
     marks.push("{patch(place)}{pen.write_in(letter, place, 12, strip.ink)}")
     if led.has(index) {
       marks.push(
