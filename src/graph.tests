@@ -237,6 +237,15 @@ test "names step back from a tall ring, as when the way home starts in a stall" 
   expect inked_points(svg, "stall").all(((x, _)) => name.right < x)
 }
 
+// The paper's double rule is at 192 and 195, and each line is a pixel wide.
+const rule_edge = 195.5
+
+test "a name that steps back from a tall ring isn't on the margin's rule" {
+  svg = plotted(Cloud([39, 21, 5], 10), "A+C")
+  name = writing(svg).first_where(line => line.text == "A 39") else panic("each stone is named")
+  expect name.left > rule_edge
+}
+
 test "a caption isn't written on a dotted or a dashed line" {
   kind = each("dotted", "dashed")
   for (start, moves) in [
