@@ -408,6 +408,33 @@ test "the total is on clear paper, whichever turn a stone comes up to its line" 
   expect_clear_totals(play(start, notation.parse("{"A".repeat(falls)} A+B")))
 }
 
+// A later strip or a way home can begin with a stone at any height up to the total, which is less
+// than 280.
+type ReachedHeight = Int where 3 <= it < 280
+
+test "names are between the margin's rule and the ring, in any stall where a graph starts" (
+  heights: [ReachedHeight; 4],
+) {
+  // With no updraft, odd stones are stalled.
+  start = Cloud(heights[..each(2, 3, 4)].map(height => height | 1), 0)
+  svg = plotted(start, each("", "A+B"))
+  names = writing(plots(svg)[0]).filter(line => line.is_name())
+  ring = inked_points(svg, "stall")
+  expect names.size == start.heights.size and not ring.is_empty()
+  for name in names {
+    expect name.left > rule_edge and ring.all(((x, _)) => name.right < x)
+  }
+
+  expect struck(svg, names) == []
+
+  // The ring still goes around each stone, so it has points in all four quarters about its dot.
+  ground = inked_points(svg, "light")[0].1
+  for height in start.heights {
+    quarters = ring.map(((x, y)) => (x < F64(axis), y < ground - F64(rise(height))))
+    expect Set.of(quarters).size == 4
+  }
+}
+
 // Checks the names or the letters of a strip, lowest first, against the cloud that they stand for.
 fn expect_own_dots(strip: Str, labels: [Written], cloud: Cloud) {
   ground = inked_points(strip, "light")[0].1  // The axis is drawn first, from the ground up.

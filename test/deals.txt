@@ -35,6 +35,7 @@ Storm 42: A 47, B 44, C 52, updraft 15.
 Storm 64: A 50, B 17, C 43, updraft 4.
 Storm 155: A 40, B 47, C 13, D 28, updraft 1.
 Storm 178: A 58, B 59, C 52, updraft 7.
+Storm 227: A 39, B 21, C 10, updraft 5.
 Storm 230: A 28, B 36, C 57, updraft 18.
 Storm 236: A 34, B 60, C 50, updraft 0.
 Storm 258: A 3, B 17, C 25, D 60, updraft 5.

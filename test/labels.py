@@ -22,6 +22,8 @@ GAMES = [
     # A ring and a snowflake are where the total would go.
     (Storm(37), "AA BB A BBBBB A BB B+C"),
     (Storm(8324, 40), "CADADDDDCCCCCDBCCDDCBCAAACCBC A+B"),
+    # The way home starts in a tall stall.
+    (Storm(227), "C"),
 ]
 
 

@@ -234,6 +234,7 @@ class Strip:
         for shape in self.shapes:
             struck = touched(shape, [*self.captions, *self.names, total])
             assert not struck, ("writing is struck through", struck, shape)
+        assert all(name.box.left > page.rule_edge + 1 for name in self.names), self.names
 
     def holds(self, x, y):
         return x > MARGIN and self.top <= y <= self.bottom
@@ -279,6 +280,10 @@ class Page:
         assert len({path.get("d") for path in defined}) == len(defined), "two letters look alike"
         glyphs = {"#" + path.get("id"): chr(int(path.get("id")[1:])) for path in defined}
         strokes = {"#" + path.get("id"): path.get("d") for path in defined}
+
+        # The margin's double rule is the first path that's drawn, and its lines are a pixel wide.
+        rule = re.fullmatch(r"M\d+ 0V\d+M(\d+) 0V\d+", root.find(SVG + "path").get("d"))
+        self.rule_edge = int(rule[1]) + 0.5
 
         self.writing, self.shapes, self.patches = [], [], []
         for element in root.iter():
