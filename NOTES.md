@@ -17,7 +17,8 @@
 9. A hint is true. If I go to its start and keep playing its next move, I win in exactly the number
    of moves that it gave, and nothing wins from there in fewer.
 10. With `--updraft N`, I play the seed's own stones, and start with exactly N.
-11. Apart from the paper's squares, no line or mark runs through a caption or the total.
+11. Apart from the paper's squares, no line or mark runs through a caption, a stone's name or the
+    total.
 12. I can tell which stone each name, end letter and unpaid climb belongs to.
 
 ## Other rules
@@ -77,6 +78,8 @@
   that two strips share is circled in the first.
 - A ring may take in more than its stones. The one for an unpaid climb also encloses any stone at
   nearly the same height (storm 9, `CA`), and one at the far edge of a strip can cross the scale.
+- Names are wholly to the right of the margin's rule, and to the left of any ring. A ring at the start
+  of a strip is drawn narrower, if that's needed to leave them room.
 - "The total" is written just above its dashed line, at the far end unless a mark or other writing is
   there. Then it moves left along the line, to the first clear place.
 - Heights read from left to right in the order of the moves.

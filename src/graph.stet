@@ -17,6 +17,8 @@ const far_edge = axis + turns_across * narrow_turn
 const scale_edge = far_edge + 2 * paper.square + 4  // This leaves room to label the last column.
 const headroom = 2 * paper.square
 const clearance = 2  // Writing that has no patch keeps this much more paper clear around it.
+const name_size = 13
+const name_gap = 4  // This is between a name and a ring.
 
 // One row of a graph, from the turn `first`. A game that's too long for one goes on in the next.
 data Strip { first: Size, turn_width: Int, ground: Int, ink: Ink }
@@ -126,13 +128,13 @@ fn stone_names(strip: Strip, cloud: Cloud, rings: [Ring], edit room: Room) -> Ht
   stones = lowest_first(cloud)
   dots = stones.map(stone => strip.point(strip.first, cloud.heights[stone]))
   baselines = stack_up(dots.map(start => start.y + 5), 14)
-  led = strays(baselines, 13, dots)
+  led = strays(baselines, name_size, dots)
   var right = axis - if led.is_empty() { 8 } else { 17 }
-  for ring in rings { right = min(right, ring.left() - 4) }
+  for ring in rings { right = min(right, ring.left() - name_gap) }
   var marks = List<Html>()
   for index, y in baselines {
     marks.push(
-      pen.write(name_of(stones[index], cloud), Point { x: right, y }, 13, strip.ink, :right)
+      pen.write(name_of(stones[index], cloud), Point { x: right, y }, name_size, strip.ink, :right)
     )
     marks.push(dot(dots[index], strip.ink, edit room))
     if led.has(index) {
@@ -146,6 +148,12 @@ fn stone_names(strip: Strip, cloud: Cloud, rings: [Ring], edit room: Room) -> Ht
 }
 
 fn name_of(stone: Stone, cloud: Cloud) -> Text { "{notation.letter(stone)} {cloud.heights[stone]}" }
+
+// Where the longest name would end, if it were as near to the margin's rule as it may be.
+fn names_edge(cloud: Cloud) -> Int {
+  widths = lowest_first(cloud).map(stone => pen.pixels(pen.width(name_of(stone, cloud), name_size)))
+  paper.margin_edge + 3 + (widths.max() else panic("a strip begins with a stone aloft"))
+}
 
 // Which labels of a stack need a leader, a light line to their own dot. They're those whose middle
 // is nearer another dot's level, by more than 4 pixels. The hand's tremor can move a middle by half
@@ -335,8 +343,11 @@ fn splash(at: Point, ink: Ink, edit room: Room) -> Html {
   "<path class='{ink} landing' d='M{at.x + 2} {at.y - 6}l1 -6m2 8l5 -5m-3 8l5 -1'/>\n"
 }
 
-// It goes around the stones from `high` to `low`, which are at the same turn.
-data Ring { high: Point, low: Point, caption: Text }
+// It goes around the stones from `high` to `low`, which are at the same turn. It reaches no further
+// left than `leftmost`, so as to leave room for the names.
+data Ring { high: Point, low: Point, leftmost: Int, caption: Text }
+
+const ring_spiral = 1.1  // The outline spirals out by as much as a tenth.
 
 fn Ring.center(self) -> Point { Point { ..@high, y: (@high.y + @low.y) / 2 + 3 } }
 
@@ -344,34 +355,37 @@ fn Ring.center(self) -> Point { Point { ..@high, y: (@high.y + @low.y) / 2 + 3 }
 fn Ring.tall(self) -> F64 { F64(@low.y - @high.y) / 2.0 + 20.0 }
 
 // How far it reaches to each side.
-fn Ring.wide(self) -> F64 { 13.0 + @tall() / 6.0 }
+fn Ring.wide(self) -> F64 {
+  min(13.0 + @tall() / 6.0, F64(@center().x - @leftmost) / ring_spiral)
+}
 
 // The line through its stones.
 fn Ring.spine(self) -> Area {
   Area { left: @high.x, top: @high.y, right: @low.x, bottom: @low.y }
 }
 
-// The outline spirals out by as much as a tenth.
-fn Ring.left(self) -> Int { @center().x - pen.pixels(1.1 * @wide()) }
+fn Ring.left(self) -> Int { @center().x - pen.pixels(ring_spiral * @wide()) }
 
-fn Strip.ring(self, turn: Size, heights: [Size], caption: Str) -> Ring {
+fn Strip.ring(self, turn: Size, heights: [Size], leftmost: Int, caption: Str) -> Ring {
   high = @point(turn, heights.max() else panic("a ring is around some stones"))
   low = @point(turn, heights.min() else panic("a ring is around some stones"))
-  Ring { high, low, caption }
+  Ring { high, low, leftmost, caption }
 }
 
 // Rings the stones wherever the whole cloud stalled, or else the one whose climb was refused.
 fn stalls(strip: Strip, game: Game, last: Size) -> List<Ring> {
+  leftmost = names_edge(game.clouds[strip.first]) + name_gap
   var rings = List<Ring>()
   for turn in strip.first..=last {
     if turn == strip.first and turn > 0 { continue }  // The strip before has circled this turn.
     cloud = game.clouds[turn]
     if cloud.is_stalled() {
-      rings.push(strip.ring(turn, cloud.heights.filter(height => height > 1), "stalled"))
+      aloft = cloud.heights.filter(height => height > 1)
+      rings.push(strip.ring(turn, aloft, leftmost, "stalled"))
     } else if turn == game.moves.size and game.refused?.reason is some(:weak_updraft(stone)) {
       height = cloud.heights[stone]
       need = "{notation.letter(stone)} needs {rules.climb_cost(height)}"
-      rings.push(strip.ring(turn, [height], need))
+      rings.push(strip.ring(turn, [height], leftmost, need))
     }
   }
 

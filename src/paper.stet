@@ -10,7 +10,10 @@ pub const color = "#faf6e8"
 pub const left = 216
 pub const right = 984
 
+// The margin ends in a double rule, and `margin_edge` is the second of its lines.
 const margin_rule = left - 2 * square
+pub const margin_edge = margin_rule + 3
+
 const style: Html = embed "style.html"
 
 pub fn sheet(title: Str, height: Int, marks: [Html]) -> Html {
@@ -35,7 +38,7 @@ pub fn sheet(title: Str, height: Int, marks: [Html]) -> Html {
     <rect width='{width}' height='{height}' fill='{color}'/>
     <rect width='{width}' height='{height}' fill='url(#squares)'/>
     <rect width='48' height='{height}' fill='url(#binding)'/>
-    <path d='M{margin_rule} 0V{height}M{margin_rule + 3} 0V{height}' stroke='#7fb0b5'/>
+    <path d='M{margin_rule} 0V{height}M{margin_edge} 0V{height}' stroke='#7fb0b5'/>
     {holes}{marks}</svg>
 
     """
