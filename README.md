@@ -44,6 +44,21 @@ It exits with 1 if a move was refused (the page then shows the game up to that m
 2 if the command line can't be read or the updraft can't be used, and with 3 if the page can't be
 written.
 
+## Crowded labels
+No line or mark runs through a caption, a stone's name or the total, and an unpaid climb's caption
+names its stone, as in "A needs 35". But crowding can still do these things to a label:
+- A name or an end letter can be off the level of its dot, though they stay in order of height. If
+  it's nearer another stone's level than its own, by more than 4 pixels, a light line joins it to
+  its own dot (`319 A B C`). Otherwise go by the order. Stones at the same height share one dot.
+- A caption can be beside or above its ring, or beyond another stone's line, and can be written
+  smaller. The ring itself may take in a neighbor, so go by the caption's letter.
+- The total can be further to the left along its dashed line.
+- A height can be on any side of its dot, and has no line to it. Heights still read from left to
+  right in the order of the moves.
+- A height or an end letter can hide a little of a ring, or of a dotted or dashed line.
+- Rarely, there's no clear paper close by. Of 7,311 random games, two had a height 20 pixels or more
+  from its dot, and one had a caption 28 pixels from its ring. A square of the paper is 12.
+
 ## What's proved
 The game (src/rules.stet, src/game.stet):
 - A move is accepted exactly when the rules allow it, and does what they say. A landed stone stays
@@ -86,7 +101,7 @@ the answers into words and pictures. Nor do they say that the program finishes, 
 ## What's only tested
 - That dealing and solving finish. Of 20,000 seeds, half took under 5 ms, and the slowest took a
   second and a half.
-- That a seed keeps its puzzle. test/deals.txt pins 43 of them.
+- That a seed keeps its puzzle. test/deals.txt pins 54 of them.
 - That among equally short ways home, a hint takes the first.
 - Reading and writing moves, and that the moves that are played are the ones you typed.
 - That `--updraft` takes 0 to 40, and that choosing the dealt one changes nothing.
@@ -100,6 +115,8 @@ pages as a player would, by test/notebook.py, and checks:
 - every line, dot, name and height in every strip of a graph, the width of its columns, and the rows
   of numbers, moves and updraft
 - that heights read from left to right, and that each aloft stone has its letter where a game ends
+- that a name or a letter that's by another stone's dot has a line to its own, which crosses no
+  writing, and that one that's level with its dot has none
 - that each ring is at the right turn and around the right stones, with its caption below it unless
   that place is taken
 - the report, and the remarks on the storm, on your game and on whether it could be won
@@ -107,13 +124,13 @@ pages as a player would, by test/notebook.py, and checks:
 - that with neither `--hint` nor `--solve` there's no red, and no word in any ink beyond those that
   it expects
 - that no writing is written over or rubbed out, and that no zigzag, dot or ring runs through a
-  stone's name or letter, a height or a caption
+  stone's letter or a height
+- that no line or mark touches a caption, a name or the total, that the total is by its line, and
+  that names are to the right of the margin's rule
 
 It fails unless its games met the rare cases, such as a stall where two strips meet.
 test/updrafts.py has it check storms with a chosen updraft, and the note on what was dealt. It also
 tries every updraft on three storms, and works out for itself which of them must be refused.
+test/labels.py has it check games whose labels are crowded.
 
-No test judges how a page looks: whether a letter's strokes resemble that letter, or whether it's
-plain which stone a label belongs to where they're crowded. In about one random game in a
-thousand, crowding puts a height or a caption further from its mark than the referee allows in the
-games that it plays.
+No test judges how a page looks, such as whether a letter's strokes resemble that letter.
