@@ -67,19 +67,19 @@
 - Every graph numbers its moves. The way home's numbers go on from the moves that are kept.
 - Where the player's graph ends, each aloft stone has its letter by its dot. Crowded letters are
   stacked in the order of their heights. With no moves, the names at the start do that job.
-- Crowded names are stacked in order too. If the middle of a name or an end letter is nearer the level
-  of another aloft stone's dot than its own, by more than 4 pixels, a leader joins it to its own dot.
-  That's a short, light line in the graph's ink, which crosses no writing. A label that's within half
-  a pixel of needing one has one too, as the handwriting shakes by that much. No other label does.
-  A stack with a leader stands further from its dots, so that the line shows.
+- Crowded names are stacked in order too. If the middle of a name or an end letter is nearer the
+  level of another aloft stone's dot than its own, by more than 4 pixels, a leader joins it to its
+  own dot. That's a short, light line in the graph's ink, which crosses no writing. A label that's
+  within half a pixel of needing one has one too, as the handwriting shakes by that much. No other
+  label does. A stack with a leader stands further from its dots, so that the line shows.
 - Every stall is circled, and so is a climb that the player asked for and the updraft couldn't pay.
   A stall's caption is "stalled", and a climb's has its stone and its cost, as in "A needs 35".
 - A turn has at most one ring. A climb that's refused in a stall gets just the stall's, and a turn
   that two strips share is circled in the first.
 - A ring may take in more than its stones. The one for an unpaid climb also encloses any stone at
   nearly the same height (storm 9, `CA`), and one at the far edge of a strip can cross the scale.
-- Names are wholly to the right of the margin's rule, and to the left of any ring. A ring at the start
-  of a strip is drawn narrower, if that's needed to leave them room.
+- Names are wholly to the right of the margin's rule, and to the left of any ring. A ring at the
+  start of a strip is drawn narrower, if that's needed to leave them room.
 - "The total" is written just above its dashed line, at the far end unless a mark or other writing is
   there. Then it moves left along the line, to the first clear place.
 - Heights read from left to right in the order of the moves.
