@@ -69,7 +69,8 @@ test "the page is printed, or saved with --out" with scenarios {
 test "a page that can't be saved exits with 3" with scenarios {
   with_tool(() => {
     result = run_command("11 --out missing/page.svg")
-    expect result.exit_code == 3 and result.stderr.contains("the page wasn't written")
+    expect result.exit_code == 3 and result.stderr.starts_with("hailstone: the page wasn't written")
+    expect result.stdout == "" and read_file("missing/page.svg") is none
   })
 }
 
@@ -318,5 +319,53 @@ test "--help lists --updraft, with its range" with scenarios {
   with_tool(() => {
     lines = run_command("--help").stdout.lines()
     expect lines.any(line => line.contains("--updraft N") and line.ends_with("(0 to 40)"))
+  })
+}
+
+test "a move after a win is refused, and commas make no difference" with scenarios {
+  with_tool(() => {
+    expect_lines("11 a,a,a cc c+b bbbbbbbbbb a", 1, [
+      "Storm 11: A 8, B 17, C 28, updraft 1.",
+      "All landed in 16 moves.",
+      "Move 17 (A) is refused: A has landed.",
+    ])
+  })
+}
+
+test "a stone that's frozen into another is left out of the report, and can't move" with scenarios {
+  with_tool(() => {
+    expect_lines("11 A+C C", 1, [
+      "Storm 11: A 8, B 17, C 28, updraft 1.",
+      "After 1 move: A 36, B 17, updraft 1.",
+      "Move 2 (C) is refused: C is frozen into another stone.",
+    ])
+  })
+}
+
+test "a climb that's refused in a stall is reported between the stall and the hint" with scenarios {
+  with_tool(() => {
+    expect_lines("11 AAA CCCCCC B --hint 2", 1, [
+      "Storm 11: A 8, B 17, C 28, updraft 1.",
+      "Stalled after 9 moves: A landed, B 17, C 17, updraft 19. Only the freeze is left.",
+      "Move 10 (B) is refused: the climb costs 35, and the updraft has 19.",
+      "Hint: it can be won from here in 14 moves.",
+      "Next: B+C.",
+    ])
+  })
+}
+
+test "the lowest seed is dealt and solved" with scenarios {
+  with_tool(() => {
+    expect_lines("-9223372036854775808 --solve", 0, [
+      "Storm -9223372036854775808: A 17, B 16, C 45, D 38, updraft 0.",
+      "Shortest win, 24 moves: BBBB D C+D C AAAAAAAAAAAA CCCCC",
+    ])
+  })
+}
+
+test "a freeze of three stones exits with 2, and writes no page" with scenarios {
+  with_tool(() => {
+    expect_lines("11 A+B+C", 2, ["hailstone: a + goes between two letters, as in A+C"])
+    expect read_file("page.svg") is none
   })
 }
