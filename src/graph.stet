@@ -20,8 +20,22 @@ const clearance = 2  // Writing that has no patch keeps this much more paper cle
 const name_size = 13
 const name_gap = 4  // This is between a name and a ring.
 
-// One row of a graph, from the turn `first`. A game that's too long for one goes on in the next.
-data Strip { first: Size, turn_width: Int, ground: Int, ink: Ink }
+// One row of a graph, from the turn `first` to the turn `last`. A game that's too long for one goes
+// on in the next. Its scale runs from 1, at the ground, up to the storm's `total`.
+data Strip { first: Size, last: Size, turn_width: Int, ground: Int, total: Size, ink: Ink }
+
+fn Strip.new(game: Game, first: Size, top: Int, ink: Ink) -> Strip {
+  last = min(first + turns_across, game.moves.size)
+
+  // A game that would fill no more than half of a strip is spread out.
+  turn_width = if game.moves.size <= turns_across / 2 { 2 * narrow_turn } else { narrow_turn }
+  total = game.start().total
+  ground = (top + headroom + rise(total)).round_up(paper.square)
+  Strip { first, last, turn_width, ground, total, ink }
+}
+
+// A game with no moves has no last move, in any strip.
+fn Strip.has_last_move(self, game: Game) -> Bool { @last > 0 and @last == game.moves.size }
 
 fn Strip.x(self, turn: Int) -> Int { axis + (turn - @first) * @turn_width }
 
@@ -38,65 +52,68 @@ fn rise(height: Int) -> Int {
 // Draws the graph below `top`, and moves that down past it. Its moves are numbered on from
 // `moves_before`.
 pub fn draw(game: Game, ink: Ink, edit top: Int, moves_before: Size = 0) -> Html {
-  // A game that would fill no more than half of a strip is spread out.
-  turn_width = if game.moves.size <= turns_across / 2 { 2 * narrow_turn } else { narrow_turn }
-  var marks = List<Html>()
+  var strips = List<Html>()
   for first in 0..max(game.moves.size, 1) by turns_across {
-    ground = (top + headroom + rise(game.start().total)).round_up(paper.square)
-    strip = Strip { first, turn_width, ground, ink }
-    last = min(first + turns_across, game.moves.size)
-    rings = stalls(strip, game, last)
-    var room = Room(plot_area(strip, game.start().total))
-    marks.push(axes(strip, game.start().total))
-    marks.push(stone_names(strip, game.clouds[first], rings, edit room))
-
-    var solid = List<Html>(), labels = List<Html>()
-    is_end = last > 0 and last == game.moves.size
-    if is_end { solid.push(waiting_dots(strip, game, edit room)) }
-    for turn in first..last { solid.push(zigzag(strip, game, turn, edit room)) }
-    if is_end { labels.push(end_letters(strip, game, edit room)) }
-    labels.push(height_labels(strip, game, last, edit room))
-
-    // To stay by its stone, a height or a letter hides a little of any ring, or dotted or dashed
-    // line. So those are drawn below it, but claim their room after it.
-    marks.push(total_line(strip, game.start().total, edit room))
-    for turn in first..last { marks.push(waits(strip, game, turn, edit room)) }
-    marks.append(solid)
-    for ring in rings { marks.push(outline(strip, ring, edit room)) }
-    marks.append(labels)
-
-    // Captions lean to the right, so the last ring chooses first, or it could lose its place.
-    for ring in reverse rings { marks.push(caption(strip, ring, edit room)) }
-
-    // The total can go anywhere along its line, so it chooses last.
-    marks.push(total_label(strip, game.start().total, edit room))
-    marks.push(ledger(strip, game, last, moves_before))
-    top = ground + 7 * paper.square
+    strip = Strip(game, first, top, ink)
+    strips.push(draw_strip(strip, game, moves_before))
+    top = strip.ground + 7 * paper.square
   }
 
-  "{marks}"
+  "{strips}"
+}
+
+// Marks claim their room in one order, and are painted in another. To stay by its stone, a height
+// or a letter may hide a little of a ring, or of a dotted or dashed line. So it claims its room
+// before those, and is painted after them.
+fn draw_strip(strip: Strip, game: Game, moves_before: Size) -> Html {
+  circled = stalls(strip, game)
+
+  // This is the order of claiming. A label that looks for room keeps clear of all that's above it
+  // here. The total can go anywhere along its line, so it chooses last.
+  var room = Room(strip.plot_area())
+  names = stone_names(strip, game.clouds[strip.first], circled, edit room)
+  solid_lines = solid(strip, game, edit room)
+  letters = end_letters(strip, game, edit room)
+  numbers = height_labels(strip, game, edit room)
+  dashed_line = total_line(strip, edit room)
+  dotted_lines = dotted(strip, game, edit room)
+  ring_outlines = outlines(strip, circled, edit room)
+  ring_captions = captions(strip, circled, edit room)
+  total = total_label(strip, edit room)
+
+  // This is the order of painting. Each layer covers those that come before it.
+  layers = [
+    axes(strip),
+    names,
+    dashed_line,
+    dotted_lines,
+    solid_lines,
+    ring_outlines,
+    letters,
+    numbers,
+    ring_captions,
+    total,
+    ledger(strip, game, moves_before),
+  ]
+
+  "{layers}"
 }
 
 // Labels keep to this, so they're clear of the names, the scale and the rows below the ground.
-fn plot_area(strip: Strip, total: Int) -> Area {
-  Area {
-    left: axis,
-    top: strip.ground - rise(total) - headroom,
-    right: scale_edge,
-    bottom: strip.ground,
-  }
+fn Strip.plot_area(self) -> Area {
+  Area { left: axis, top: @ground - rise(@total) - headroom, right: scale_edge, bottom: @ground }
 }
 
-fn axes(strip: Strip, total: Int) -> Html {
+fn axes(strip: Strip) -> Html {
   origin = strip.point(strip.first, 1)
-  ceiling = strip.point(strip.first, total)
+  ceiling = strip.point(strip.first, strip.total)
   var marks: List<Html> = [
     pen.line(origin, Point { ..ceiling, y: ceiling.y - 10 }, :ink, :light),
     pen.line(origin, Point { ..origin, x: far_edge }, :ink, :light),
   ]
 
   var height = 1
-  while height < total {
+  while height < strip.total {
     tick = Point { x: scale_edge, y: strip.ground - rise(height) }
     marks.push(pen.line(tick, Point { ..tick, x: tick.x + 4 }, :ink, :light))
     marks.push(pen.write("{height}", Point { x: tick.x + 8, y: tick.y + 4 }, 10, :ink))
@@ -106,16 +123,16 @@ fn axes(strip: Strip, total: Int) -> Html {
   "{marks}"
 }
 
-fn total_line(strip: Strip, total: Int, edit room: Room) -> Html {
-  ceiling = strip.point(strip.first, total)
+fn total_line(strip: Strip, edit room: Room) -> Html {
+  ceiling = strip.point(strip.first, strip.total)
   stroke(ceiling, Point { ..ceiling, x: far_edge }, :ink, :dashed, edit room)
 }
 
 // It's just above the total's line, as near to the far end as there's room.
-fn total_label(strip: Strip, total: Int, edit room: Room) -> Html {
-  text = "the total, {total}"
+fn total_label(strip: Strip, edit room: Room) -> Html {
+  text = "the total, {strip.total}"
   x = far_edge - pen.pixels(pen.width(text, 12) / 2.0)
-  words = pen.area(text, Point { x, y: strip.point(strip.first, total).y - 6 }, 12)
+  words = pen.area(text, Point { x, y: strip.point(strip.first, strip.total).y - 6 }, 12)
   along_line = Area { ..Area.around(words.center(), 0, 0), left: axis }
 
   // The space at each end keeps it from reading as part of a height or a caption.
@@ -184,6 +201,7 @@ fn lowest_first(cloud: Cloud) -> List<Stone> {
 // together, their letters are stacked in the same order. Only dots, snowflakes and splashes have
 // claimed any room that far right, so a letter never has to move from its place in the stack.
 fn end_letters(strip: Strip, game: Game, edit room: Room) -> Html {
+  if not strip.has_last_move(game) { return "" }
   stones = lowest_first(game.end())
   dots = stones.map(stone => strip.point(game.moves.size, game.end().heights[stone]))
   baselines = spread(dots.map(end => end.y + 4), 14)
@@ -240,13 +258,23 @@ fn waiting_heights(game: Game, turn: Size) -> List<Size> {
 }
 
 // A dotted line for each stone that hung still during a move.
-fn waits(strip: Strip, game: Game, turn: Size, edit room: Room) -> Html {
+fn dotted(strip: Strip, game: Game, edit room: Room) -> Html {
   var marks = List<Html>()
-  for height in waiting_heights(game, turn) {
-    (from, to) = (strip.point(turn, height), strip.point(turn + 1, height))
-    marks.push(stroke(from, to, strip.ink, :dotted, edit room))
+  for turn in strip.first..strip.last {
+    for height in waiting_heights(game, turn) {
+      (from, to) = (strip.point(turn, height), strip.point(turn + 1, height))
+      marks.push(stroke(from, to, strip.ink, :dotted, edit room))
+    }
   }
 
+  "{marks}"
+}
+
+// The line of each move, and the dots and other marks at the lines' ends.
+fn solid(strip: Strip, game: Game, edit room: Room) -> Html {
+  var marks = List<Html>()
+  if strip.has_last_move(game) { marks.push(waiting_dots(strip, game, edit room)) }
+  for turn in strip.first..strip.last { marks.push(zigzag(strip, game, turn, edit room)) }
   "{marks}"
 }
 
@@ -281,9 +309,9 @@ fn zigzag(strip: Strip, game: Game, turn: Size, edit room: Room) -> Html {
 
 // The height that each move reached, on a patch of clean paper. They read from left to right, as
 // each is kept to the left of the next. None strays so far left as to squeeze out the one before.
-fn height_labels(strip: Strip, game: Game, last: Size, edit room: Room) -> Html {
+fn height_labels(strip: Strip, game: Game, edit room: Room) -> Html {
   var marks = List<Html>(), rightmost = room.bounds.right
-  for turn in reverse strip.first..last {
+  for turn in reverse strip.first..strip.last {
     height = game.clouds[turn + 1].heights[moved_stone(game, turn)]
     if height == 1 { continue }
     number = "{height}"
@@ -373,10 +401,10 @@ fn Strip.ring(self, turn: Size, heights: [Size], leftmost: Int, caption: Str) ->
 }
 
 // Rings the stones wherever the whole cloud stalled, or else the one whose climb was refused.
-fn stalls(strip: Strip, game: Game, last: Size) -> List<Ring> {
+fn stalls(strip: Strip, game: Game) -> List<Ring> {
   leftmost = names_edge(game.clouds[strip.first]) + name_gap
   var rings = List<Ring>()
-  for turn in strip.first..=last {
+  for turn in strip.first..=strip.last {
     if turn == strip.first and turn > 0 { continue }  // The strip before has circled this turn.
     cloud = game.clouds[turn]
     if cloud.is_stalled() {
@@ -390,6 +418,12 @@ fn stalls(strip: Strip, game: Game, last: Size) -> List<Ring> {
   }
 
   rings
+}
+
+fn outlines(strip: Strip, rings: [Ring], edit room: Room) -> Html {
+  var marks = List<Html>()
+  for ring in rings { marks.push(outline(strip, ring, edit room)) }
+  "{marks}"
 }
 
 // A loop that overshoots its start, as a hand's does.
@@ -408,6 +442,13 @@ fn outline(strip: Strip, ring: Ring, edit room: Room) -> Html {
   }
 
   "<path class='{strip.ink} stall' d='{path}'/>\n"
+}
+
+// Captions lean to the right, so the last ring chooses first, or it could lose its place.
+fn captions(strip: Strip, rings: [Ring], edit room: Room) -> Html {
+  var marks = List<Html>()
+  for ring in reverse rings { marks.push(caption(strip, ring, edit room)) }
+  "{marks}"
 }
 
 // It goes below its ring, to the right if it can. If all of that is taken, it goes as close to the
@@ -430,7 +471,7 @@ fn caption(strip: Strip, ring: Ring, edit room: Room) -> Html {
 
 // Three rows below the ground: the number of the move that reached each turn, that move, and what
 // the updraft then had.
-fn ledger(strip: Strip, game: Game, last: Size, moves_before: Size) -> Html {
+fn ledger(strip: Strip, game: Game, moves_before: Size) -> Html {
   number_row = strip.ground + 16
   move_row = strip.ground + 34
   updraft_row = strip.ground + 52
@@ -440,7 +481,7 @@ fn ledger(strip: Strip, game: Game, last: Size, moves_before: Size) -> Html {
     pen.write("updraft", Point { x: axis - 12, y: updraft_row }, 11, :ink, :right),
   ]
 
-  for turn in strip.first..=last {
+  for turn in strip.first..=strip.last {
     x = strip.x(turn)
     updraft = game.clouds[turn].updraft
     marks.push(pen.write("{updraft}", Point { x, y: updraft_row }, 11, strip.ink, :middle))
