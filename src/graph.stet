@@ -1,53 +1,19 @@
-// Plots a game as zigzags, with turns across and heights up. The heights are on a log scale, so
-// every fall is the same length, and low stones don't crowd the ground.
+// Plots a game as zigzags, in strips. Each layer of a strip is drawn by a module in graph/.
 import markup
 import math { tau }
 import ./game { Game }
+import ./graph/ledger
+import ./graph/marks { dot, snowflake, splash, stroke }
+import ./graph/scale
+import ./graph/strip { Strip, axis, turns_across }
 import ./notation
 import ./paper
 import ./pen { Area, Ink, Point }
-import ./room { Room }
+import ./room { Room, clearance }
 import ./rules { Cloud, Stone }
 
-const turns_across = 30
-const narrow_turn = 2 * paper.square
-const doubling_height = 3 * paper.square
-const axis = paper.left + 3 * paper.square
-const far_edge = axis + turns_across * narrow_turn
-const scale_edge = far_edge + 2 * paper.square + 4  // This leaves room to label the last column.
-const headroom = 2 * paper.square
-const clearance = 2  // Writing that has no patch keeps this much more paper clear around it.
 const name_size = 13
 const name_gap = 4  // This is between a name and a ring.
-
-// One row of a graph, from the turn `first` to the turn `last`. A game that's too long for one goes
-// on in the next. Its scale runs from 1, at the ground, up to the storm's `total`.
-data Strip { first: Size, last: Size, turn_width: Int, ground: Int, total: Size, ink: Ink }
-
-fn Strip.new(game: Game, first: Size, top: Int, ink: Ink) -> Strip {
-  last = min(first + turns_across, game.moves.size)
-
-  // A game that would fill no more than half of a strip is spread out.
-  turn_width = if game.moves.size <= turns_across / 2 { 2 * narrow_turn } else { narrow_turn }
-  total = game.start().total
-  ground = (top + headroom + rise(total)).round_up(paper.square)
-  Strip { first, last, turn_width, ground, total, ink }
-}
-
-// A game with no moves has no last move, in any strip.
-fn Strip.has_last_move(self, game: Game) -> Bool { @last > 0 and @last == game.moves.size }
-
-fn Strip.x(self, turn: Int) -> Int { axis + (turn - @first) * @turn_width }
-
-fn Strip.point(self, turn: Int, height: Int) -> Point {
-  Point { x: @x(turn), y: @ground - rise(height) }
-}
-
-fn rise(height: Int) -> Int {
-  require height >= 1
-
-  pen.pixels(F64(height).log2() * F64(doubling_height))
-}
 
 // Draws the graph below `top`, and moves that down past it. Its moves are numbered on from
 // `moves_before`.
@@ -75,15 +41,15 @@ fn draw_strip(strip: Strip, game: Game, moves_before: Size) -> Html {
   solid_lines = solid(strip, game, edit room)
   letters = end_letters(strip, game, edit room)
   numbers = height_labels(strip, game, edit room)
-  dashed_line = total_line(strip, edit room)
+  dashed_line = scale.total_line(strip, edit room)
   dotted_lines = dotted(strip, game, edit room)
   ring_outlines = outlines(strip, circled, edit room)
   ring_captions = captions(strip, circled, edit room)
-  total = total_label(strip, edit room)
+  total = scale.total_label(strip, edit room)
 
   // This is the order of painting. Each layer covers those that come before it.
   layers = [
-    axes(strip),
+    scale.axes(strip),
     names,
     dashed_line,
     dotted_lines,
@@ -93,51 +59,10 @@ fn draw_strip(strip: Strip, game: Game, moves_before: Size) -> Html {
     numbers,
     ring_captions,
     total,
-    ledger(strip, game, moves_before),
+    ledger.rows(strip, game, moves_before),
   ]
 
   "{layers}"
-}
-
-// Labels keep to this, so they're clear of the names, the scale and the rows below the ground.
-fn Strip.plot_area(self) -> Area {
-  Area { left: axis, top: @ground - rise(@total) - headroom, right: scale_edge, bottom: @ground }
-}
-
-fn axes(strip: Strip) -> Html {
-  origin = strip.point(strip.first, 1)
-  ceiling = strip.point(strip.first, strip.total)
-  var marks: List<Html> = [
-    pen.line(origin, Point { ..ceiling, y: ceiling.y - 10 }, :ink, :light),
-    pen.line(origin, Point { ..origin, x: far_edge }, :ink, :light),
-  ]
-
-  var height = 1
-  while height < strip.total {
-    tick = Point { x: scale_edge, y: strip.ground - rise(height) }
-    marks.push(pen.line(tick, Point { ..tick, x: tick.x + 4 }, :ink, :light))
-    marks.push(pen.write("{height}", Point { x: tick.x + 8, y: tick.y + 4 }, 10, :ink))
-    height *= 2
-  }
-
-  "{marks}"
-}
-
-fn total_line(strip: Strip, edit room: Room) -> Html {
-  ceiling = strip.point(strip.first, strip.total)
-  stroke(ceiling, Point { ..ceiling, x: far_edge }, :ink, :dashed, edit room)
-}
-
-// It's just above the total's line, as near to the far end as there's room.
-fn total_label(strip: Strip, edit room: Room) -> Html {
-  text = "the total, {strip.total}"
-  x = far_edge - pen.pixels(pen.width(text, 12) / 2.0)
-  words = pen.area(text, Point { x, y: strip.point(strip.first, strip.total).y - 6 }, 12)
-  along_line = Area { ..Area.around(words.center(), 0, 0), left: axis }
-
-  // The space at each end keeps it from reading as part of a height or a caption.
-  place = room.place(words.grown(8, clearance), words.center(), along_line)
-  pen.write_in(text, words.centered_on(place.center()), 12, :ink)
 }
 
 // Names the stones where their lines begin. Names keep clear of each other, and of a ring there.
@@ -345,32 +270,6 @@ fn label_place(at: Point, height: Int, is_freeze: Bool) -> Point {
   if height % 2 == 0 { Point { x: at.x + 11, y: at.y - 3 } } else { Point { ..at, y: at.y + 14 } }
 }
 
-fn stroke(from: Point, to: Point, ink: Ink, weight: pen.Weight, edit room: Room) -> Html {
-  room.reserve_line(from, to)
-  pen.line(from, to, ink, weight)
-}
-
-fn dot(at: Point, ink: Ink, edit room: Room) -> Html {
-  room.reserve_around(at, 2)
-  "<circle class='{ink} firm' cx='{at.x}' cy='{at.y}' r='1.4'/>\n"
-}
-
-fn snowflake(at: Point, ink: Ink, edit room: Room) -> Html {
-  room.reserve_around(at, 9)
-  """
-    <g class='{ink} freeze' transform='translate({at.x} {at.y})'>
-    <circle r='7' fill='#dcecf8' stroke='none'/>
-    <path d='M0 -9V9M-8 -4.5L8 4.5M-8 4.5L8 -4.5M-2 -8L0 -6L2 -8M-2 8L0 6L2 8M-8 -2L-5 -3L-6 -6M8 2L5 3L6 6M-8 2L-5 3L-6 6M8 -2L5 -3L6 -6'/>
-    </g>
-
-    """
-}
-
-fn splash(at: Point, ink: Ink, edit room: Room) -> Html {
-  room.reserve(Area { left: at.x, top: at.y - 12, right: at.x + 12, bottom: at.y })
-  "<path class='{ink} landing' d='M{at.x + 2} {at.y - 6}l1 -6m2 8l5 -5m-3 8l5 -1'/>\n"
-}
-
 // It goes around the stones from `high` to `low`, which are at the same turn. It reaches no further
 // left than `leftmost`, so as to leave room for the names.
 data Ring { high: Point, low: Point, leftmost: Int, caption: Text }
@@ -394,9 +293,9 @@ fn Ring.spine(self) -> Area {
 
 fn Ring.left(self) -> Int { @center().x - pen.pixels(ring_spiral * @wide()) }
 
-fn Strip.ring(self, turn: Size, heights: [Size], leftmost: Int, caption: Str) -> Ring {
-  high = @point(turn, heights.max() else panic("a ring is around some stones"))
-  low = @point(turn, heights.min() else panic("a ring is around some stones"))
+fn ring_around(strip: Strip, turn: Size, heights: [Size], leftmost: Int, caption: Str) -> Ring {
+  high = strip.point(turn, heights.max() else panic("a ring is around some stones"))
+  low = strip.point(turn, heights.min() else panic("a ring is around some stones"))
   Ring { high, low, leftmost, caption }
 }
 
@@ -409,11 +308,11 @@ fn stalls(strip: Strip, game: Game) -> List<Ring> {
     cloud = game.clouds[turn]
     if cloud.is_stalled() {
       aloft = cloud.heights.filter(height => height > 1)
-      rings.push(strip.ring(turn, aloft, leftmost, "stalled"))
+      rings.push(ring_around(strip, turn, aloft, leftmost, "stalled"))
     } else if turn == game.moves.size and game.refused?.reason is some(:weak_updraft(stone)) {
       height = cloud.heights[stone]
       need = "{notation.letter(stone)} needs {rules.climb_cost(height)}"
-      rings.push(strip.ring(turn, [height], leftmost, need))
+      rings.push(ring_around(strip, turn, [height], leftmost, need))
     }
   }
 
@@ -467,31 +366,4 @@ fn caption(strip: Strip, ring: Ring, edit room: Room) -> Html {
   }
 
   panic("a strip has room for all of its labels")
-}
-
-// Three rows below the ground: the number of the move that reached each turn, that move, and what
-// the updraft then had.
-fn ledger(strip: Strip, game: Game, moves_before: Size) -> Html {
-  number_row = strip.ground + 16
-  move_row = strip.ground + 34
-  updraft_row = strip.ground + 52
-  var marks: List<Html> = [
-    pen.write("no.", Point { x: axis - 12, y: number_row }, 11, :ink, :right),
-    pen.write("move", Point { x: axis - 12, y: move_row }, 11, :ink, :right),
-    pen.write("updraft", Point { x: axis - 12, y: updraft_row }, 11, :ink, :right),
-  ]
-
-  for turn in strip.first..=strip.last {
-    x = strip.x(turn)
-    updraft = game.clouds[turn].updraft
-    marks.push(pen.write("{updraft}", Point { x, y: updraft_row }, 11, strip.ink, :middle))
-    if turn > strip.first {
-      number = "{moves_before + turn}"
-      marks.push(pen.write(number, Point { x, y: number_row }, 10, strip.ink, :middle))
-      move = notation.write_move(game.moves[turn - 1])
-      marks.push(pen.write(move, Point { x, y: move_row }, 13, strip.ink, :middle))
-    }
-  }
-
-  "{marks}"
 }

@@ -1,5 +1,6 @@
 import random
 import ./game { play }
+import ./graph/strip { rise }
 import ./rules { Move }
 
 fn drawn(game: Game) -> Text {

@@ -1,6 +1,8 @@
 // Finds room on a graph for a label, where it touches nothing that's there already.
 import ./pen { Area, Point }
 
+pub const clearance = 2  // Writing that has no patch keeps this much more paper clear around it.
+
 // Labels stay within `bounds`.
 pub type Room { pub readonly bounds: Area, taken: List<Area> }
 
