@@ -2,10 +2,12 @@
 import markup
 import math { tau }
 import ./game { Game }
+import ./graph/heights
 import ./graph/ledger
-import ./graph/marks { dot, snowflake, splash, stroke }
+import ./graph/marks { dot, stroke, write_on_patch }
 import ./graph/scale
 import ./graph/strip { Strip, axis, turns_across }
+import ./graph/zigzags
 import ./notation
 import ./paper
 import ./pen { Area, Ink, Point }
@@ -38,11 +40,11 @@ fn draw_strip(strip: Strip, game: Game, moves_before: Size) -> Html {
   // here. The total can go anywhere along its line, so it chooses last.
   var room = Room(strip.plot_area())
   names = stone_names(strip, game.clouds[strip.first], circled, edit room)
-  solid_lines = solid(strip, game, edit room)
+  solid_lines = zigzags.solid(strip, game, edit room)
   letters = end_letters(strip, game, edit room)
-  numbers = height_labels(strip, game, edit room)
+  numbers = heights.labels(strip, game, edit room)
   dashed_line = scale.total_line(strip, edit room)
-  dotted_lines = dotted(strip, game, edit room)
+  dotted_lines = zigzags.dotted(strip, game, edit room)
   ring_outlines = outlines(strip, circled, edit room)
   ring_captions = captions(strip, circled, edit room)
   total = scale.total_label(strip, edit room)
@@ -138,7 +140,7 @@ fn end_letters(strip: Strip, game: Game, edit room: Room) -> Html {
     letter = "{notation.letter(stones[index])}"
     place = pen.area(letter, Point { x, y }, 12)
     room.reserve(place)
-    marks.push("{patch(place)}{pen.write_in(letter, place, 12, strip.ink)}")
+    marks.push(write_on_patch(letter, place, 12, strip.ink))
     if led.has(index) {
       marks.push(
         stroke(Point { x: place.left, y: y - 4 }, dots[index], strip.ink, :light, edit room)
@@ -170,104 +172,6 @@ fn spread(levels: [Int], gap: Int) -> List<Int> {
   var lowered = copy levels
   for at in reverse 1..levels.size { lowered[at - 1] = max(lowered[at - 1], lowered[at] + gap) }
   List.filled_by(levels.size, at => (raised[at] + lowered[at]) / 2)
-}
-
-// The heights of the stones that hung still during a move.
-fn waiting_heights(game: Game, turn: Size) -> List<Size> {
-  var heights = List<Size>()
-  for stone, height in game.clouds[turn].heights {
-    if height > 1 and game.clouds[turn + 1].heights[stone] == height { heights.push(height) }
-  }
-
-  heights
-}
-
-// A dotted line for each stone that hung still during a move.
-fn dotted(strip: Strip, game: Game, edit room: Room) -> Html {
-  var marks = List<Html>()
-  for turn in strip.first..strip.last {
-    for height in waiting_heights(game, turn) {
-      (from, to) = (strip.point(turn, height), strip.point(turn + 1, height))
-      marks.push(stroke(from, to, strip.ink, :dotted, edit room))
-    }
-  }
-
-  "{marks}"
-}
-
-// The line of each move, and the dots and other marks at the lines' ends.
-fn solid(strip: Strip, game: Game, edit room: Room) -> Html {
-  var marks = List<Html>()
-  if strip.has_last_move(game) { marks.push(waiting_dots(strip, game, edit room)) }
-  for turn in strip.first..strip.last { marks.push(zigzag(strip, game, turn, edit room)) }
-  "{marks}"
-}
-
-// A dot where the game ends, for each stone that hung still during the last move.
-fn waiting_dots(strip: Strip, game: Game, edit room: Room) -> Html {
-  var marks = List<Html>()
-  for height in waiting_heights(game, game.moves.size - 1) {
-    marks.push(dot(strip.point(game.moves.size, height), strip.ink, edit room))
-  }
-
-  "{marks}"
-}
-
-// The line of the stone that moved, or the two lines that meet in a freeze.
-fn zigzag(strip: Strip, game: Game, turn: Size, edit room: Room) -> Html {
-  after = game.clouds[turn + 1]
-  reached = after.heights[moved_stone(game, turn)]
-  to = strip.point(turn + 1, reached)
-  var marks = List<Html>()
-  for stone, height in game.clouds[turn].heights {
-    if after.heights[stone] == height { continue }
-    marks.push(stroke(strip.point(turn, height), to, strip.ink, :firm, edit room))
-  }
-
-  is_freeze = game.moves[turn] is :freeze(_, _)
-  marks.push(
-    if is_freeze { snowflake(to, strip.ink, edit room) } else { dot(to, strip.ink, edit room) }
-  )
-  if reached == 1 { marks.push(splash(to, strip.ink, edit room)) }
-  "{marks}"
-}
-
-// The height that each move reached, on a patch of clean paper. They read from left to right, as
-// each is kept to the left of the next. None strays so far left as to squeeze out the one before.
-fn height_labels(strip: Strip, game: Game, edit room: Room) -> Html {
-  var marks = List<Html>(), rightmost = room.bounds.right
-  for turn in reverse strip.first..strip.last {
-    height = game.clouds[turn + 1].heights[moved_stone(game, turn)]
-    if height == 1 { continue }
-    number = "{height}"
-    reached = strip.point(turn + 1, height)
-    wanted = pen.area(number, label_place(reached, height, game.moves[turn] is :freeze(_, _)), 11)
-    zone = Area { ..room.bounds, left: reached.x - 20, right: rightmost }
-    place = room.place(wanted, reached, zone)
-    marks.push("{patch(place)}{pen.write_in(number, place, 11, strip.ink)}")
-    rightmost = place.center().x - 8
-  }
-
-  "{marks.reversed()}"
-}
-
-fn patch(area: Area) -> Html {
-  Point { x, y } = area.center()
-  "<ellipse cx='{x}' cy='{y}' rx='{area.right - x}' ry='{area.bottom - y}' fill='{paper.color}'/>\n"
-}
-
-// The stone that a move leaves at a new height.
-fn moved_stone(game: Game, turn: Size) -> Stone {
-  match game.moves[turn] {
-    :step(stone) => stone
-    :freeze(one, other) => min(one, other)
-  }
-}
-
-// A label keeps out of the way of the stone's next step, which is up if it's odd and down if not.
-fn label_place(at: Point, height: Int, is_freeze: Bool) -> Point {
-  if is_freeze { return Point { x: at.x - 4, y: at.y - 13 } }
-  if height % 2 == 0 { Point { x: at.x + 11, y: at.y - 3 } } else { Point { ..at, y: at.y + 14 } }
 }
 
 // It goes around the stones from `high` to `low`, which are at the same turn. It reaches no further

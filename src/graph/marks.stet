@@ -1,5 +1,7 @@
-// The small marks of a graph. Each claims the room that it covers, so that labels keep clear of it.
+// The small marks of a graph. Those that are given the room claim what they cover, so that labels
+// keep clear of them.
 import markup
+import ../paper
 import ../pen { Area, Ink, Point }
 import ../room { Room }
 
@@ -27,4 +29,14 @@ pub fn snowflake(at: Point, ink: Ink, edit room: Room) -> Html {
 pub fn splash(at: Point, ink: Ink, edit room: Room) -> Html {
   room.reserve(Area { left: at.x, top: at.y - 12, right: at.x + 12, bottom: at.y })
   "<path class='{ink} landing' d='M{at.x + 2} {at.y - 6}l1 -6m2 8l5 -5m-3 8l5 -1'/>\n"
+}
+
+// Writes on a patch of clean paper, which hides whatever was painted there before.
+pub fn write_on_patch(text: Str, place: Area, size: Int, ink: Ink) -> Html {
+  "{patch(place)}{pen.write_in(text, place, size, ink)}"
+}
+
+fn patch(area: Area) -> Html {
+  Point { x, y } = area.center()
+  "<ellipse cx='{x}' cy='{y}' rx='{area.right - x}' ry='{area.bottom - y}' fill='{paper.color}'/>\n"
 }
