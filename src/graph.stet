@@ -4,17 +4,16 @@ import math { tau }
 import ./game { Game }
 import ./graph/heights
 import ./graph/ledger
-import ./graph/marks { dot, stroke, write_on_patch }
 import ./graph/scale
+import ./graph/stacks
 import ./graph/strip { Strip, axis, turns_across }
 import ./graph/zigzags
 import ./notation
 import ./paper
 import ./pen { Area, Ink, Point }
 import ./room { Room, clearance }
-import ./rules { Cloud, Stone }
+import ./rules { Cloud }
 
-const name_size = 13
 const name_gap = 4  // This is between a name and a ring.
 
 // Draws the graph below `top`, and moves that down past it. Its moves are numbered on from
@@ -35,13 +34,15 @@ pub fn draw(game: Game, ink: Ink, edit top: Int, moves_before: Size = 0) -> Html
 // before those, and is painted after them.
 fn draw_strip(strip: Strip, game: Game, moves_before: Size) -> Html {
   circled = stalls(strip, game)
+  var names_limit = axis
+  for ring in circled { names_limit = min(names_limit, ring.left() - name_gap) }
 
   // This is the order of claiming. A label that looks for room keeps clear of all that's above it
   // here. The total can go anywhere along its line, so it chooses last.
   var room = Room(strip.plot_area())
-  names = stone_names(strip, game.clouds[strip.first], circled, edit room)
+  names = stacks.names(strip, game.clouds[strip.first], names_limit, edit room)
   solid_lines = zigzags.solid(strip, game, edit room)
-  letters = end_letters(strip, game, edit room)
+  letters = stacks.end_letters(strip, game, edit room)
   numbers = heights.labels(strip, game, edit room)
   dashed_line = scale.total_line(strip, edit room)
   dotted_lines = zigzags.dotted(strip, game, edit room)
@@ -65,113 +66,6 @@ fn draw_strip(strip: Strip, game: Game, moves_before: Size) -> Html {
   ]
 
   "{layers}"
-}
-
-// Names the stones where their lines begin. Names keep clear of each other, and of a ring there.
-fn stone_names(strip: Strip, cloud: Cloud, rings: [Ring], edit room: Room) -> Html {
-  stones = lowest_first(cloud)
-  dots = stones.map(stone => strip.point(strip.first, cloud.heights[stone]))
-  baselines = stack_up(dots.map(start => start.y + 5), 14)
-  led = strays(baselines, name_size, dots)
-  var right = axis - if led.is_empty() { 8 } else { 17 }
-  for ring in rings { right = min(right, ring.left() - name_gap) }
-  var marks = List<Html>()
-  for index, y in baselines {
-    marks.push(
-      pen.write(name_of(stones[index], cloud), Point { x: right, y }, name_size, strip.ink, :right)
-    )
-    marks.push(dot(dots[index], strip.ink, edit room))
-    if led.has(index) {
-      marks.push(
-        stroke(Point { x: right + 2, y: y - 5 }, dots[index], strip.ink, :light, edit room)
-      )
-    }
-  }
-
-  "{marks}"
-}
-
-fn name_of(stone: Stone, cloud: Cloud) -> Text { "{notation.letter(stone)} {cloud.heights[stone]}" }
-
-// Where the longest name would end, if it were as near to the margin's rule as it may be.
-fn names_edge(cloud: Cloud) -> Int {
-  widths = lowest_first(cloud).map(stone => pen.pixels(pen.width(name_of(stone, cloud), name_size)))
-  paper.margin_edge + 3 + (widths.max() else panic("a strip begins with a stone aloft"))
-}
-
-// Which labels of a stack need a leader, a light line to their own dot. They're those whose middle
-// is nearer another dot's level, by more than 4 pixels. The hand's tremor can move a middle by half
-// a pixel, so a close call gets its leader.
-fn strays(baselines: [Int], size: Int, dots: [Point]) -> List<Size> {
-  var found = List<Size>()
-  for index, baseline in baselines {
-    is_stray = [-0.5, 0.5].any(tremor => {
-      middle = F64(baseline) - pen.capital_height(size) / 2.0 + tremor
-      gaps = dots.map(at => (F64(at.y) - middle).abs())
-      gaps.any(gap => gaps[index] - gap > 4.0)
-    })
-
-    if is_stray { found.push(index) }
-  }
-
-  found
-}
-
-// The stones that are aloft.
-fn lowest_first(cloud: Cloud) -> List<Stone> {
-  var stones = List.filled_by(cloud.heights.size, stone => Stone(stone))
-  stones.retain(stone => cloud.is_aloft(stone))
-  stones.sorted_by(stone => cloud.heights[stone])
-}
-
-// Each aloft stone's letter, to the right of the dot where the game ends. Where dots are close
-// together, their letters are stacked in the same order. Only dots, snowflakes and splashes have
-// claimed any room that far right, so a letter never has to move from its place in the stack.
-fn end_letters(strip: Strip, game: Game, edit room: Room) -> Html {
-  if not strip.has_last_move(game) { return "" }
-  stones = lowest_first(game.end())
-  dots = stones.map(stone => strip.point(game.moves.size, game.end().heights[stone]))
-  baselines = spread(dots.map(end => end.y + 4), 14)
-  led = strays(baselines, 12, dots)
-  is_freeze = game.moves.last() is some(:freeze(_, _))
-  x = strip.x(game.moves.size) + letter_offset(is_freeze, not led.is_empty())
-  var marks = List<Html>()
-  for index, y in baselines {
-    letter = "{notation.letter(stones[index])}"
-    place = pen.area(letter, Point { x, y }, 12)
-    room.reserve(place)
-    marks.push(write_on_patch(letter, place, 12, strip.ink))
-    if led.has(index) {
-      marks.push(
-        stroke(Point { x: place.left, y: y - 4 }, dots[index], strip.ink, :light, edit room)
-      )
-    }
-  }
-
-  "{marks}"
-}
-
-// How far the letters stand from their dots, so as to clear a snowflake and let a leader show.
-table letter_offset(is_freeze: Bool, has_leaders: Bool) -> Int {
-  false | false => 9
-  false | true  => 17
-  true  | false => 15
-  true  | true  => 21
-}
-
-// Moves levels up, lowest first, until they're `gap` apart.
-fn stack_up(take levels: List<Int>, gap: Int) -> List<Int> {
-  for at in 1..levels.size { levels[at] = min(levels[at], levels[at - 1] - gap) }
-  levels
-}
-
-// Moves levels, lowest first, until they're `gap` apart. Each goes halfway between where those
-// below would push it and where those above would, so a crowd stays centered.
-fn spread(levels: [Int], gap: Int) -> List<Int> {
-  raised = stack_up(levels, gap)
-  var lowered = copy levels
-  for at in reverse 1..levels.size { lowered[at - 1] = max(lowered[at - 1], lowered[at] + gap) }
-  List.filled_by(levels.size, at => (raised[at] + lowered[at]) / 2)
 }
 
 // It goes around the stones from `high` to `low`, which are at the same turn. It reaches no further
@@ -205,7 +99,7 @@ fn ring_around(strip: Strip, turn: Size, heights: [Size], leftmost: Int, caption
 
 // Rings the stones wherever the whole cloud stalled, or else the one whose climb was refused.
 fn stalls(strip: Strip, game: Game) -> List<Ring> {
-  leftmost = names_edge(game.clouds[strip.first]) + name_gap
+  leftmost = paper.margin_edge + 3 + stacks.widest_name(game.clouds[strip.first]) + name_gap
   var rings = List<Ring>()
   for turn in strip.first..=strip.last {
     if turn == strip.first and turn > 0 { continue }  // The strip before has circled this turn.

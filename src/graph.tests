@@ -1,7 +1,7 @@
 import random
 import ./game { play }
 import ./graph/strip { rise }
-import ./rules { Move }
+import ./rules { Move, Stone }
 
 fn drawn(game: Game) -> Text {
   var top = 0
@@ -88,12 +88,6 @@ test "where a game ends, each aloft stone has its letter by its dot" {
     .filter(line => line.text.size == 1 and line.text[0].is_letter() and line.bottom < 240.0)
   expect letters.map(line => (line.text, line.left.round(), 240.0 - line.bottom))
     == [("C", 498.0, 97.0), ("B", 498.0, 143.0)]
-}
-
-test "crowded letters are spread evenly about their dots" {
-  expect spread([100, 100, 100, 40], 14) == [114, 100, 86, 40]
-  expect spread([100, 96], 14) == [105, 91]
-  expect spread([], 14) == []
 }
 
 test "a height label is moved aside if it would rub out the one before" {
