@@ -1,7 +1,8 @@
 import random
 import ./game { play }
-import ./graph/strip { rise }
-import ./rules { Move, Stone }
+import ./graph/strip { axis, rise }
+import ./notation
+import ./rules { Cloud, Move, Stone }
 
 fn drawn(game: Game) -> Text {
   var top = 0
