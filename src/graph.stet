@@ -1,16 +1,17 @@
 // Plots a game as zigzags, in strips. Each layer of a strip is drawn by a module in graph/.
 import markup
 import ./game { Game }
+import ./graph/captions
 import ./graph/heights
 import ./graph/ledger
-import ./graph/rings { Ring }
+import ./graph/rings
 import ./graph/scale
 import ./graph/stacks
 import ./graph/strip { Strip, turns_across }
 import ./graph/zigzags
 import ./paper
-import ./pen { Area, Ink, Point }
-import ./room { Room, clearance }
+import ./pen { Ink }
+import ./room { Room }
 
 // Draws the graph below `top`, and moves that down past it. Its moves are numbered on from
 // `moves_before`.
@@ -43,7 +44,7 @@ fn draw_strip(strip: Strip, game: Game, moves_before: Size) -> Html {
   dashed_line = scale.total_line(strip, edit room)
   dotted_lines = zigzags.dotted(strip, game, edit room)
   ring_outlines = rings.outlines(circled, strip.ink, edit room)
-  ring_captions = captions(strip, circled, edit room)
+  ring_captions = captions.write(circled, strip.ink, edit room)
   total = scale.total_label(strip, edit room)
 
   // This is the order of painting. Each layer covers those that come before it.
@@ -62,29 +63,4 @@ fn draw_strip(strip: Strip, game: Game, moves_before: Size) -> Html {
   ]
 
   "{layers}"
-}
-
-// Captions lean to the right, so the last ring chooses first, or it could lose its place.
-fn captions(strip: Strip, circled: [Ring], edit room: Room) -> Html {
-  var marks = List<Html>()
-  for ring in reverse circled { marks.push(caption(strip, ring, edit room)) }
-  "{marks}"
-}
-
-// It goes below its ring, to the right if it can. If all of that is taken, it goes as close to the
-// ring's stones as there's room. It's written smaller before it's moved far from them.
-fn caption(strip: Strip, ring: Ring, edit room: Room) -> Html {
-  foot = ring.foot()
-  below = Area { left: foot.x - 44, top: foot.y + 6, right: foot.x + 44, bottom: foot.y + 22 }
-  for (size, max_gap) in [(15, 36), (13, 36), (11, 36), (11, paper.width)] {
-    words = pen.area(ring.caption, Point { x: ring.low.x + 38, y: ring.low.y + 40 }, size)
-    wanted = words.grown(clearance, clearance)
-    found =
-      room.try_place(wanted, foot, below) else room.try_place_beside(wanted, ring.spine(), max_gap)
-    if found is some(place) {
-      return pen.write_in(ring.caption, words.centered_on(place.center()), size, strip.ink)
-    }
-  }
-
-  panic("a strip has room for all of its labels")
 }

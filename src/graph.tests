@@ -2,6 +2,7 @@ import random
 import ./game { play }
 import ./graph/strip { axis, rise }
 import ./notation
+import ./pen { Point }
 import ./rules { Cloud, Move, Stone }
 
 fn drawn(game: Game) -> Text {

@@ -23,8 +23,9 @@ pub fn Area.around(at: Point, across: Int, down: Int) -> Area {
 
 pub fn Area.center(self) -> Point { Point { x: (@left + @right) / 2, y: (@top + @bottom) / 2 } }
 
-pub fn Area.centered_on(self, at: Point) -> Area {
-  (across, down) = (at.x - @center().x, at.y - @center().y)
+pub fn Area.centered_on(self, at: Point) -> Area { @moved(at.x - @center().x, at.y - @center().y) }
+
+pub fn Area.moved(self, across: Int, down: Int) -> Area {
   Area { left: @left + across, top: @top + down, right: @right + across, bottom: @bottom + down }
 }
 
@@ -110,7 +111,7 @@ pub fn write(text: Str, at: Point, size: Int, ink: Ink, anchor: Anchor = :left) 
 // allows for a comma, but not for the tail of a letter such as g.
 pub fn area(text: Str, at: Point, size: Int) -> Area {
   reach = pixels(width(text, size) / 2.0) + 2
-  top = at.y - size * 3 / 4 - 2
+  top = at.y - pixels(capital_height(size).floor()) - 2
   Area { left: at.x - reach, top, right: at.x + reach, bottom: at.y + size / 4 }
 }
 

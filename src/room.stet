@@ -39,7 +39,12 @@ pub fn Room.try_place(edit self, wanted: Area, near: Point, zone: Area) -> Area?
 
 // Reserves a free area of the wanted size, with as small a gap as it can between that and `mark`.
 // Going by its center would put a long label far above or below, when there's room alongside.
-// Returns none if that gap would be more than `max_gap`.
+pub fn Room.place_beside(edit self, wanted: Area, mark: Area) -> Area {
+  @try_place_beside(wanted, mark, Int.max_value())
+    else panic("a strip has room for all of its labels")
+}
+
+// The same, but it returns none if the gap would be more than `max_gap`.
 pub fn Room.try_place_beside(edit self, wanted: Area, mark: Area, max_gap: Int) -> Area? {
   touching = mark.grown((wanted.right - wanted.left) / 2, (wanted.bottom - wanted.top) / 2)
   area = try @find(wanted, touching, @bounds, max_gap)
@@ -110,4 +115,11 @@ test "a label gets no place beside a mark if the gap would be too wide" {
   (wanted, mark) = (Area { ..room.bounds, right: 80 }, Area { ..room.bounds, right: 20 })
   expect room.try_place_beside(wanted, mark, 29) is none
   expect room.try_place_beside(wanted, mark, 30) == Area { ..wanted, left: 50, right: 130 }
+}
+
+test "with no limit on the gap, a label goes as far from a mark as it has to" {
+  var room = Room(Area { left: 0, top: 0, right: 900, bottom: 10 })
+  room.reserve(Area { ..room.bounds, right: 800 })
+  (wanted, mark) = (Area { ..room.bounds, right: 80 }, Area { ..room.bounds, right: 20 })
+  expect room.place_beside(wanted, mark) == Area { ..wanted, left: 800, right: 880 }
 }
