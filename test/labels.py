@@ -2,7 +2,8 @@
 """Has the referee check the built program, $PROGRAM, on games whose labels are crowded."""
 from concurrent.futures import ProcessPoolExecutor
 
-from referee import Storm, check_game, check_hinted_game, check_puzzle, typed_game
+from model import Storm, typed_game
+from referee import check_game, check_hinted_game, check_puzzle
 
 GAMES = [
     # A dotted or a dashed line is where the caption would go.

@@ -11,17 +11,18 @@ import random
 import re
 import subprocess
 from concurrent.futures import ProcessPoolExecutor
-from pathlib import Path
-from typing import NamedTuple
 
+from model import (
+    LETTERS, Game, Storm, aloft, can_be_won, fewest_moves, is_stalled, is_won, legal_moves,
+    longest_game, parse, peak, states_of, typed_game, way_home,
+)
 from notebook import COLUMNS, MARGIN, Box, Page, encloses, middle
+from wording import (
+    ASIDES, METHOD, dealt_notes, first_line, hint_lines, pencil_remark, refusal, report, verdict,
+)
 
-LETTERS = "ABCD"
 WIDE_COLUMNS = 15  # A graph of no more moves than this has columns twice as wide.
 SEEDS = [*range(30), -(2**63), 2**63 - 1]
-
-# What each seed dealt when it was first published, which no later change may alter.
-DEALS = Path(__file__).with_name("deals.txt").read_text().splitlines()
 
 # Each run deals its storm again, so the ones that are played many times are quick to deal.
 MUCH_PLAYED = {2, 4, 5, 7, 9, 10, 11, 12, 13, 17, 20, 21, 23, 25, 26, 27, 28}
@@ -50,56 +51,6 @@ RARE_GAMES = [
     (6, "B B+D B AA BBB CCC"),
 ]
 
-# The blue ink that says nothing about a storm. It's spelled out so that no hint can pass as it.
-METHOD = (
-    "Method 1. Pick a stone. If it is even, it falls to half its height and gives the difference "
-    "to the updraft. 2. If it is odd, it rises to triple plus one, if the updraft can pay. "
-    "3. A stone lands at 1. Land them all. 4. Once only, freeze two stones that are aloft into "
-    "one, adding their heights. This storm needs it. 5. Write A to move stone A, and A+C to "
-    "freeze A and C. The pair keeps the earlier letter."
-)
-ASIDES = {
-    "Barometer falling. Tea likewise.",
-    "Must stop keeping specimens in my coat pocket.",
-    "Does every stone come down in the end? Ask Collatz.",
-    "Umbrella lost in the line of duty.",
-    "The greenhouse has been warned.",
-    "Cut one open: rings, like an onion. One for each climb.",
-    "Assistant ate specimen E. In a drink.",
-    "Thunder at ten past four. Dog resigned.",
-    "The sky keeps better books than the bursar.",
-    "Pea, marble, walnut, egg. Why are all our units lunch?",
-    "Kite returned without comment.",
-    "Ink froze twice. Only one freeze is allowed.",
-}
-
-
-class Storm(NamedTuple):
-    """A seed, and the updraft that the player chose, if any."""
-
-    seed: int
-    updraft: int | None = None
-
-    def arguments(self):
-        return [self.seed] if self.updraft is None else [self.seed, "--updraft", self.updraft]
-
-    def dealt(self):
-        [line] = [line for line in DEALS if line.startswith(f"Storm {self.seed}:")]
-        *heights, updraft = map(int, re.findall(r"\d+", line.split(":")[1]))
-        return tuple(heights), updraft, True
-
-    def start(self):
-        heights, updraft, _ = self.dealt()
-        return heights, updraft if self.updraft is None else self.updraft, True
-
-    def notes(self):
-        """What has to be said if it doesn't start as it was dealt."""
-        return [f"dealt with updraft {self.dealt()[1]}"] * (self.start() != self.dealt())
-
-    def first_line(self):
-        title = " ".join([f"Storm {self.seed}", *(f"({note})" for note in self.notes())])
-        return f"{title}: {position(self.start())}"
-
 
 @functools.lru_cache(4)
 def run(storm, *arguments):
@@ -110,128 +61,32 @@ def run(storm, *arguments):
     return done.returncode, page, done.stderr.decode().splitlines()
 
 
-def parse(moves):
-    return re.findall(r"\w\+\w|\w", moves)
-
-
-def legal_moves(state):
-    """Maps each legal move to the state after it. A stone that's frozen away is None."""
-    heights, updraft, may_freeze = state
-    in_play = [stone for stone, height in enumerate(heights) if height not in (None, 1)]
-    moves = {}
-    for one in in_play:
-        stepped = list(heights)
-        stepped[one] = 3 * heights[one] + 1 if heights[one] % 2 else heights[one] // 2
-        left = updraft + heights[one] - stepped[one]
-        if left >= 0:
-            moves[LETTERS[one]] = (tuple(stepped), left, may_freeze)
-        for other in in_play:
-            if may_freeze and one < other:
-                frozen = list(heights)
-                frozen[one], frozen[other] = heights[one] + heights[other], None
-                moves[f"{LETTERS[one]}+{LETTERS[other]}"] = (tuple(frozen), updraft, False)
-    return moves
-
-
-def states_of(start, moves):
-    states = [start]
-    for move in moves:
-        states.append(legal_moves(states[-1])[move])
-    return states
-
-
-def aloft(state):
-    """Maps the letter of each stone that's in play to its height."""
-    return {letter: height for letter, height in zip(LETTERS, state[0]) if height not in (None, 1)}
-
-
-def is_won(state):
-    return all(height in (None, 1) for height in state[0])
-
-
-def is_stalled(state):
-    return not is_won(state) and all("+" in move for move in legal_moves(state))
-
-
-@functools.cache
-def fewest_moves(state):
-    if is_won(state):
-        return 0
-    return 1 + min(map(fewest_moves, legal_moves(state).values()), default=math.inf)
-
-
-def can_be_won(state):
-    return fewest_moves(state) < math.inf
-
-
-@functools.cache
-def longest_game(state):
-    games = ((move,) + longest_game(after) for move, after in legal_moves(state).items())
-    return max(games, key=len, default=())
-
-
-class Game:
-    """Some legal moves, and then perhaps one that has to be refused."""
-
-    def __init__(self, start, moves, refused=None):
-        self.states, self.moves, self.refused = states_of(start, moves), list(moves), refused
-        self.start, self.end = start, self.states[-1]
-        self.typed = self.moves + [refused] * bool(refused)
-
-    def rings(self):
-        """Maps each turn that should be circled to its caption and the heights in the ring."""
-        rings = {}
-        if height := aloft(self.end).get(self.refused):
-            rings[len(self.moves)] = (f"{self.refused} needs {3 * height + 1 - height}", [height])
-        for turn, state in enumerate(self.states):
-            if is_stalled(state):
-                rings[turn] = ("stalled", list(aloft(state).values()))
-        return rings
-
-    def fatal_move(self):
-        """The number of the first move after which no win was left, or None."""
-        return next((turn for turn, state in enumerate(self.states) if not can_be_won(state)), None)
-
-    def kept(self):
-        """How many of the moves come before a hint's start."""
-        return self.fatal_move() - 1 if self.fatal_move() else len(self.moves)
-
-    def extra_moves(self):
-        return len(self.moves) - fewest_moves(self.start)
-
-    def situations(self):
-        """Names what's special about it, so that the rare cases can be sought out and counted."""
-        found = {f"ends {place(len(self.moves))}"}
-        for turn, (caption, heights) in self.rings().items():
-            kind = "unpaid climb" if caption != "stalled" else "stall"
-            kind = "rescued stall" if turn < len(self.moves) else kind
-            found |= {f"{kind} {place(turn)}", f"ring around {len(heights)}"}
-        if self.refused:
-            kind = "climb" if self.refused in aloft(self.end) else "move"
-            found.add(f"refused {kind}" + " in a stall" * is_stalled(self.end))
-        if fatal := self.fatal_move():
-            found.add("lost by a freeze" if "+" in self.moves[fatal - 1] else "lost by a step")
-            found.add({1: "lost at once", len(self.moves): "just lost"}.get(fatal, "lost earlier"))
-        elif is_won(self.end):
-            found.add("won in " + {0: "the fewest"}.get(self.extra_moves(), "more"))
-        elif self.moves:
-            found.add("winnable" + " in a stall" * is_stalled(self.end))
-        if not is_won(self.end):
-            home = self.states[self.kept()]
-            found.add(f"home {place(fewest_moves(home))}")
-            found.add("home " + ("with ice" if home[2] else "without ice"))
-            found |= {"home from a stall"} if is_stalled(home) else set()
-        if self.moves and not self.refused and legal_moves(self.end) and not is_stalled(self.end):
-            ice = "with ice" if self.end[2] else "without ice"
-            found.add(f"doomed {ice}" if fatal else f"alive {ice}")
-        return found
-
-
-def typed_game(start, typed):
-    """The last move may be one that's refused."""
-    *moves, last = parse(typed)
-    is_legal = last in legal_moves(states_of(start, moves)[-1])
-    return Game(start, [*moves, last]) if is_legal else Game(start, moves, last)
+def situations(game):
+    """Names what's special about a game, so that the rare cases can be sought out and counted."""
+    found = {f"ends {place(len(game.moves))}"}
+    for turn, (caption, heights) in game.rings().items():
+        kind = "unpaid climb" if caption != "stalled" else "stall"
+        kind = "rescued stall" if turn < len(game.moves) else kind
+        found |= {f"{kind} {place(turn)}", f"ring around {len(heights)}"}
+    if game.refused:
+        kind = "climb" if game.refused in aloft(game.end) else "move"
+        found.add(f"refused {kind}" + " in a stall" * is_stalled(game.end))
+    if fatal := game.fatal_move():
+        found.add("lost by a freeze" if "+" in game.moves[fatal - 1] else "lost by a step")
+        found.add({1: "lost at once", len(game.moves): "just lost"}.get(fatal, "lost earlier"))
+    elif is_won(game.end):
+        found.add("won in " + {0: "the fewest"}.get(game.extra_moves(), "more"))
+    elif game.moves:
+        found.add("winnable" + " in a stall" * is_stalled(game.end))
+    if not is_won(game.end):
+        home = game.states[game.kept()]
+        found.add(f"home {place(fewest_moves(home))}")
+        found.add("home " + ("with ice" if home[2] else "without ice"))
+        found |= {"home from a stall"} if is_stalled(home) else set()
+    if game.moves and not game.refused and legal_moves(game.end) and not is_stalled(game.end):
+        ice = "with ice" if game.end[2] else "without ice"
+        found.add(f"doomed {ice}" if fatal else f"alive {ice}")
+    return found
 
 
 def place(turn):
@@ -265,8 +120,8 @@ def varied_games(start, rng):
             illegal = [move for move in [*LETTERS, "A+B"] if move not in legal]
             for refused in [None, *illegal]:
                 game = Game(start, moves[:length], refused)
-                if not game.situations() <= met:
-                    met |= game.situations()
+                if not situations(game) <= met:
+                    met |= situations(game)
                     yield game
 
 
@@ -397,53 +252,6 @@ def check_graph(strips, game, moves_before=0):
         check_rings(strip, {turn - first: rings.pop(turn) for turn in turns})
 
 
-def count_moves(count):
-    return f"{count} move" + "s" * (count != 1)
-
-
-def position(state):
-    heights, updraft, _ = state
-    stones = [f"{letter} {'landed' if h == 1 else h}, " for letter, h in zip(LETTERS, heights) if h]
-    return f"{''.join(stones)}updraft {updraft}."
-
-
-def report(game):
-    """How the game stands, in the words that go below its graph."""
-    count = count_moves(len(game.moves))
-    if is_won(game.end):
-        return f"All landed in {count}."
-    if not legal_moves(game.end):
-        return f"Stalled for good after {count}: {position(game.end)}"
-    if is_stalled(game.end):
-        return f"Stalled after {count}: {position(game.end)} Only the freeze is left."
-    return f"After {count}: {position(game.end)}"
-
-
-def refusal(game):
-    """Gives a pattern for the line about the refused move."""
-    why = "there is no stone .|. has landed|. is frozen into another stone|the freeze is spent"
-    if height := aloft(game.end).get(game.refused):
-        why = f"the climb costs {3 * height + 1 - height}, and the updraft has {game.end[1]}"
-    return rf"Move {len(game.typed)} \({re.escape(game.refused)}\) is refused: ({why})\."
-
-
-def pencil_remark(game):
-    """It depends only on what the player can see, and never on whether a win is left."""
-    if game.refused:
-        is_unpaid = game.refused in aloft(game.end)
-        return "The updraft gives no credit." if is_unpaid else "Not even weather may do that."
-    if not game.moves:
-        return "Pencil sharpened. Each fall is three squares down."
-    if is_won(game.end):
-        return "All down! Sweep the yard."
-    if not legal_moves(game.end):
-        return "Still up there, for all I know. Rub out and try again."
-    if is_stalled(game.end):
-        return "Dead calm. It is the freeze or nothing."
-    may_freeze = game.end[2]
-    return "Freeze still in hand. Patience." if may_freeze else "No more ice. Arithmetic from here."
-
-
 def inked_words(page, strips):
     return page.margin("ink"), page.outside(strips, "ink")
 
@@ -461,47 +269,12 @@ def check_game(storm, game, inked):
     expected += [refusal(game)] if game.refused else []
     title, *below = page.outside(strips, "pencil")
     assert title == "Observations" and re.fullmatch(" ".join(expected), " ".join(below))
-    assert terminal[0] == storm.first_line()
+    assert terminal[0] == first_line(storm)
     assert " ".join(terminal[1:]) == " ".join(below)
     assert page.margin("pencil") == pencil_remark(game)
     assert inked_words(page, strips) == inked
     assert all(line.ink != "red" for line in page.writing)
     assert all("red" not in shape.style for shape in page.shapes)
-
-
-def way_home(state):
-    """The first of the shortest wins. As strings, moves sort in the ticket's order."""
-    if is_won(state):
-        return []
-    choices = legal_moves(state)
-    move = min(choices, key=lambda move: (fewest_moves(choices[move]), move))
-    return [move, *way_home(choices[move])]
-
-
-def spelled(moves):
-    """A run of steps by one stone is one word."""
-    return " ".join("".join(run) for _, run in itertools.groupby(moves))
-
-
-def hint_lines(game):
-    """All the lines of a hint, of which each level gives one more."""
-    if is_won(game.end):
-        count, fewest = count_moves(len(game.moves)), fewest_moves(game.start)
-        return [f"Hint: you won in {count}, and the shortest win takes {fewest}."]
-
-    kept = game.kept()
-    start = game.states[kept]
-    home = Game(start, way_home(start))
-    count = count_moves(len(home.moves))
-    first = f"Hint: it can be won from here in {count}."
-    if fatal := game.fatal_move():
-        advice = f"Keep {spelled(game.moves[:kept])}" if kept else "Start again"
-        first = f"Hint: move {fatal} lost it. {advice}, and it can be won from there in {count}."
-    freeze = "The freeze is spent."
-    if not any("+" in move for move in game.moves[:kept]):
-        [(state, move)] = [turn for turn in zip(home.states, home.moves) if "+" in turn[1]]
-        freeze = "Freeze {} to {}.".format(*(f"{s} at {aloft(state)[s]}" for s in move.split("+")))
-    return [first, f"Next: {home.moves[0]}.", freeze, f"Way home: {spelled(home.moves)}"]
 
 
 def check_hinted_game(storm, game, level, *options):
@@ -538,18 +311,6 @@ def check_hinted_game(storm, game, level, *options):
     assert all(line.y > max(penciled, default=0) for line in page.writing if line.ink == "red")
 
 
-def verdict(game):
-    if not game.moves:
-        return "There is no shorter way. I have looked."
-    if fatal := game.fatal_move():
-        return f"Your move {fatal} is where it was lost."
-    if not is_won(game.end):
-        return "Your storm can still be won from where it stands."
-    if extra := game.extra_moves():
-        return f"Yours took {count_moves(extra)} more. The scenic route."
-    return "Yours is as short as mine. Publish!"
-
-
 def check_solved_game(storm, game, route):
     """With --solve, the player's graph is above the solver's, and the margin judges the game."""
     code, page, _ = run(storm, *game.typed, "--solve")
@@ -564,11 +325,6 @@ def check_solved_game(storm, game, route):
         check_graph(penciled, game)
     else:
         assert not penciled
-
-
-def peak(height):
-    """The highest that a stone would go if the updraft never ran out."""
-    return 1 if height == 1 else max(height, peak(3 * height + 1 if height % 2 else height // 2))
 
 
 def check_storm_remark(page, start):
@@ -588,11 +344,11 @@ def check_blue_ink(page, strips, storm):
     """Accounts for the rest of the words that are there with or without --solve."""
     _, updraft, _ = start = storm.start()
     stones = [f"{height} {letter}" for letter, height in aloft(start).items()]
-    heading = " ".join([f"The Hailstone Notebook Storm no. {storm.seed}", *storm.notes()])
+    heading = " ".join([f"The Hailstone Notebook Storm no. {storm.seed}", *dealt_notes(storm)])
     *lines, totals = page.outside(strips, "ink")
     assert " ".join(lines) == " ".join([heading, *stones, f"updraft {updraft}", METHOD]), lines
     assert totals.endswith(", now and after every move."), totals
-    for note in storm.notes():
+    for note in dealt_notes(storm):
         number, below = page.line(f"Storm no. {storm.seed}").box, page.line(note).box
         assert 0 < below.top - number.bottom < 24 and abs(below.right - number.right) < 8, note
 
@@ -653,7 +409,7 @@ def check_storm(storm):
                 check_hinted_game(storm, game, rng.randint(1, 3), *rng.choice([[], ["--solve"]]))
             if seed in MUCH_PLAYED or seed in dict(rare_games):
                 check_hinted_game(storm, game, 4, *rng.choice([[], ["--solve"]]))
-            met |= game.situations()
+            met |= situations(game)
     except Exception as error:
         raise AssertionError(f"in {storm}, with the moves '{' '.join(typed)}'") from error
     fewest_moves.cache_clear()

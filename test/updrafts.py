@@ -2,7 +2,8 @@
 """Has the referee check the built program, $PROGRAM, on storms whose updraft the player chose."""
 from concurrent.futures import ProcessPoolExecutor
 
-from referee import Storm, can_be_won, check_puzzle, check_storm, run
+from model import Storm, can_be_won
+from referee import check_puzzle, check_storm, run
 
 # Games are played on these.
 PLAYED = [
