@@ -1,33 +1,55 @@
 """Chooses the games that the referee plays."""
 from graph_checks import WIDE_COLUMNS
-from model import LETTERS, Game, aloft, fewest_moves, is_stalled, is_won, legal_moves, states_of
+from model import (
+    LETTERS, Game, Storm, aloft, fewest_moves, is_stalled, is_won, legal_moves, longest_game,
+    states_of, typed_game, way_home,
+)
 from notebook import COLUMNS
 
 # Each run deals its storm again, so the ones that are played many times are quick to deal.
 MUCH_PLAYED = {2, 4, 5, 7, 9, 10, 11, 12, 13, 17, 20, 21, 23, 25, 26, 27, 28}
 
 # Games that chance seldom finds. The last move may be one that's refused.
-RARE_GAMES = [
+HAND_PICKED = [
     # Two labels want the same place.
-    (22, "ACADDDDB A+C"),
+    (Storm(22), "ACADDDDB A+C"),
     # A height wants a place that's just below the total, on the scale, or on the total.
-    (42, "CBCCCBCBBCCCC A+C BBBBBBBBBBBBA"),
-    (230, "ABAABABABABAAABAAAAAABAABBA B+C BB"),
-    (393, "CBBCBCBBBBBBBCCCCCCCCCCCCACC A+C"),
+    (Storm(42), "CBCCCBCBBCCCC A+C BBBBBBBBBBBBA"),
+    (Storm(230), "ABAABABABABAAABAAAAAABAABBA B+C BB"),
+    (Storm(393), "CBBCBCBBBBBBBCCCCCCCCCCCCACC A+C"),
     # Two captions want the same place.
-    (64, "A A+C B"),
+    (Storm(64), "A A+C B"),
     # It stalls in a third strip.
-    (236, "ABBBCCCACAABAACCCCCCCAABBCACCCCCCAAACC A+C AABBAAAAAAAAAAAAAAAAAA"),
+    (Storm(236), "ABBBCCCACAABAACCCCCCCAABBCACCCCCCAAACC A+C AABBAAAAAAAAAAAAAAAAAA"),
     # It stalls at move 30, and the freeze rescues it.
-    (258, "DBDAAABADBDBBBBAACCBBACBCBCBDD C+D CCCCCC"),
+    (Storm(258), "DBDAAABADBDBBBBAACCBBACBCBCBDD C+D CCCCCC"),
     # It stalls with four stones aloft.
-    (343, "DADD A+D"),
+    (Storm(343), "DADD A+D"),
     # The 13 wants a place to the left of the 26 before it, and the caption one off the strip.
-    (42, "BBCCBCCCBCCBCBCCCBBBBAABBBBBB"),
+    (Storm(42), "BBCCBCCCBCCBCBCCCBBBBAABBBBBB"),
     # Three letters want the same place, at the far edge.
-    (155, "DACCCDADCDDADCAB"),
+    (Storm(155), "DACCCDADCDDADCAB"),
     # Its way home takes 44 moves.
-    (6, "B B+D B AA BBB CCC"),
+    (Storm(6), "B B+D B AA BBB CCC"),
+    # A dotted or a dashed line is where the caption would go.
+    (Storm(1147), "CC B"),
+    (Storm(7096), "BBBB C"),
+    (Storm(12, 40), "AAA B"),
+    (Storm(591), "C A"),
+    # A name or a letter is beside another stone's dot.
+    (Storm(319), "A B C"),
+    (Storm(316), "A D"),
+    (Storm(371056), "D A"),
+    # Another stone is as near to the caption as the one that can't climb.
+    (Storm(9), "CA"),
+    (Storm(178), "C AA B"),
+    # A stall's caption wants the place below the next ring.
+    (Storm(40), "A CC AA CCC AA CCCC A+B C"),
+    # A ring and a snowflake are where the total would go.
+    (Storm(37), "AA BB A BBBBB A BB B+C"),
+    (Storm(8324, 40), "CADADDDDCCCCCDBCCDDCBCAAACCBC A+B"),
+    # The way home starts in a tall stall.
+    (Storm(227), "C"),
 ]
 
 
@@ -93,3 +115,36 @@ def varied_games(start, rng):
                 if not situations(game) <= met:
                     met |= situations(game)
                     yield game
+
+
+# Some game has to meet each of these, or the referee's checks could pass without being tried.
+SITUATIONS = {
+    *(
+        f"{what} {where}"
+        for what in ("ends", "stall", "unpaid climb")
+        for where in ("in strip 1", "at move 15", "at move 16", "where strips meet", "in strip 2")
+    ),
+    *(f"ring around {stones}" for stones in (1, 2, 3, 4)),
+    *("ends at the start", "unpaid climb at the start", "stall in strip 3"),
+    *("rescued stall in strip 1", "rescued stall where strips meet"),
+    *("refused move", "refused climb in a stall"),
+    *("lost by a freeze", "lost by a step", "lost at once", "just lost", "lost earlier"),
+    *("winnable", "winnable in a stall", "won in the fewest", "won in more"),
+    *("home at move 15", "home at move 16", "home in strip 2"),
+    *("home with ice", "home without ice", "home from a stall"),
+    *("doomed with ice", "doomed without ice", "alive with ice", "alive without ice"),
+}
+
+
+def hand_picked(storm):
+    return [typed_game(storm.start(), typed) for picked, typed in HAND_PICKED if picked == storm]
+
+
+def found_games(storm, rng):
+    """The shortest win, the longest game, a random one, and more if the storm is much played."""
+    start = storm.start()
+    whole_games = [way_home(start), longest_game(start), random_moves(start, rng)]
+    games = [Game(start, moves) for moves in whole_games]
+    if storm.seed in MUCH_PLAYED:
+        games += varied_games(start, rng)
+    return games

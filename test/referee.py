@@ -11,11 +11,11 @@ import random
 import re
 import subprocess
 
-from games import MUCH_PLAYED, RARE_GAMES, random_moves, situations, varied_games
+from games import MUCH_PLAYED, found_games, hand_picked, situations
 from graph_checks import check_graph
 from model import (
     LETTERS, Game, aloft, can_be_won, fewest_moves, is_won, legal_moves, longest_game, parse, peak,
-    states_of, typed_game, way_home,
+    states_of, way_home,
 )
 from notebook import COLUMNS, MARGIN, Page
 from wording import (
@@ -154,7 +154,7 @@ def check_arrows(page, updraft):
 
 
 def check_puzzle(storm):
-    """Returns the storm's first state, the solver's route, and the words that no move changes."""
+    """Returns the solver's route, and the words that no move changes."""
     code, page, _ = run(storm, "--solve")
     assert code == 0
     heights, updraft, _ = start = read_puzzle(page)
@@ -177,28 +177,26 @@ def check_puzzle(storm):
     assert all(strip.ink == "red" for strip in strips)
     check_graph(strips, Game(start, route))
     check_blue_ink(page, strips, storm)
-    return start, route, inked_words(page, strips)
+    return route, inked_words(page, strips)
 
 
 def check_storm(storm):
-    """Returns the situations that its games met."""
-    typed, met, seed = [], set(), storm.seed
-    rare_games = RARE_GAMES if storm.updraft is None else []
+    """Checks a storm and its games. Returns the situations that they met."""
+    typed, met = [], set()
+    is_much_played, picked = storm.seed in MUCH_PLAYED, hand_picked(storm)
     try:
-        start, route, inked = check_puzzle(storm)
-        rng = random.Random(seed)
-        whole_games = [route, longest_game(start), random_moves(start, rng)]
-        games = [Game(start, moves) for moves in whole_games]
-        if seed in MUCH_PLAYED:
-            games += varied_games(start, rng)
-        games += [typed_game(start, moves) for rare, moves in rare_games if rare == seed]
-        for game in games:
+        route, inked = check_puzzle(storm)
+        rng = random.Random(storm.seed)
+        for game in found_games(storm, rng) + picked:
             typed = game.typed
             check_game(storm, game, inked)
-            if seed in MUCH_PLAYED:
+            if is_much_played:
                 check_solved_game(storm, game, route)
                 check_hinted_game(storm, game, rng.randint(1, 3), *rng.choice([[], ["--solve"]]))
-            if seed in MUCH_PLAYED or seed in dict(rare_games):
+            if game in picked:
+                check_hinted_game(storm, game, 4)
+                check_hinted_game(storm, game, 4, "--solve")
+            elif is_much_played or picked:
                 check_hinted_game(storm, game, 4, *rng.choice([[], ["--solve"]]))
             met |= situations(game)
     except Exception as error:
