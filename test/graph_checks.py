@@ -3,9 +3,59 @@ import itertools
 import math
 
 from model import LETTERS, aloft
-from notebook import COLUMNS, Box, encloses, middle
+from notebook import COLUMNS, Box, encloses, middle, the_one, touched, widened
 
 WIDE_COLUMNS = 15  # A graph of no more moves than this has columns twice as wide.
+
+
+def checked_strips(page):
+    """Returns a page's strips, once they've passed the checks that hold whatever the game."""
+    strips = page.strips()
+    assert all(upper.bottom < lower.top for upper, lower in zip(strips, strips[1:]))
+    for strip in strips:
+        check_scale(strip)
+        check_rows(strip)
+        check_clear_writing(page, strip)
+
+    # Apart from the rule under a title, pencil and red are drawn only in a strip of their own.
+    for shape in page.shapes:
+        ink, kind = shape.style.split()
+        if ink != "ink" and kind != "light":
+            assert any(strip.ink == ink and shape in strip.shapes for strip in strips), shape
+    return strips
+
+
+def check_scale(strip):
+    """The ticks are at each power of two, and the total is by its line, at its own height."""
+    scale = [line for line in strip.printed if line.x > strip.far_edge]
+    for power, y in enumerate(strip.ticks):
+        label = the_one(line for line in scale if abs(line.y - y) < 4)
+        assert label.text == str(2**power) and y == strip.y(2**power), label
+    assert strip.ceiling == strip.y(strip.total), strip.total
+    above_line = widened(Box(strip.axis, strip.top, strip.far_edge, strip.ceiling))
+    assert above_line.holds(strip.total_label.box), strip.total_label
+    assert len(strip.printed) == len(strip.ticks) + 4, "there's more than scale, total and titles"
+
+
+def check_rows(strip):
+    """All the writing below the ground is in a row, and under a column."""
+    assert len(strip.plotted) + len(strip.entries) == len(strip.handwritten)
+    for line in strip.entries:
+        assert abs(line.x - strip.x(strip.column(line))) < 3, line
+
+
+def check_clear_writing(page, strip):
+    # A label's patch may hide part of a ring, but never a zigzag or a dot.
+    for shape in filter(strip.is_solid, strip.shapes):
+        for label in touched(shape, strip.plotted):
+            is_hidden = "stall" in shape.style and shape in page.below_patch(label)
+            assert is_hidden, ("a label is crossed", label, shape)
+
+    # Some writing has to be on clear paper, with no mark of any kind or ink on it.
+    for shape in strip.shapes:
+        struck = touched(shape, [*strip.captions, *strip.names, strip.total_label])
+        assert not struck, ("writing is struck through", struck, shape)
+    assert all(name.box.left > page.rule_edge + 1 for name in strip.names), strip.names
 
 
 def check_names(strip, state):

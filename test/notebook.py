@@ -1,6 +1,7 @@
 """Reads a page as a player does: from the shapes that are drawn on it, and where they are.
 
-It knows nothing of the game. referee.py decides whether what it reads is right.
+It knows nothing of the game, and fails only on what it can't read. referee.py and graph_checks.py
+decide whether what it reads is right.
 """
 import functools
 import itertools
@@ -54,6 +55,14 @@ class Shape(NamedTuple):
 
     style: str
     points: list
+
+
+class Patch(NamedTuple):
+    """Clean paper, which hides whatever is under it of the writing and shapes that came before."""
+
+    box: Box
+    writing_before: list
+    shapes_before: list
 
 
 class Stone(NamedTuple):
@@ -159,7 +168,6 @@ def widened(box):
 
 
 def read_patch(ellipse):
-    """A patch of clean paper, which hides whatever was drawn there before it."""
     x, y, wide, tall = (float(ellipse.get(name)) for name in ("cx", "cy", "rx", "ry"))
     return Box(x - wide, y - tall, x + wide, y + tall)
 
@@ -180,61 +188,48 @@ class Strip:
     """One row of a graph. Its columns are counted from its axis, and its scale is on its ticks."""
 
     def __init__(self, page, ceiling):
-        (self.axis, self.ceiling), (far_edge, _) = ceiling
+        (self.axis, self.ceiling), (self.far_edge, _) = ceiling
         rules = page.outlines("ink light")
-        self.ground = min(
-            line[0][1] for line in rules if line[-1][0] == far_edge and line[0][1] > self.ceiling
-        )
+        levels = [line[0][1] for line in rules if line[-1][0] == self.far_edge]
+        self.ground = min(y for y in levels if y > self.ceiling)
         self.top, self.bottom = self.ceiling - 20, self.ground + 56
         self.shapes = [shape for shape in page.shapes if self.holds(*middle(shape.points))]
-        writing = sorted((line for line in page.writing if self.holds(line.x, line.y)), key=across)
+        self.writing = [line for line in page.writing if self.holds(line.x, line.y)]
+        self.writing.sort(key=across)
+        self.printed = [line for line in self.writing if line.ink == "ink"]
+        self.handwritten = [line for line in self.writing if line.ink != "ink"]
+        self.ink = the_one({line.ink for line in self.handwritten})
+        self.read_scale(rules)
+        self.read_rows()
+        self.read_labels()
 
-        self.writing = writing
-        printed = [line for line in writing if line.ink == "ink"]
-        ticks = [y for (x, y), *_ in rules if x > far_edge and self.holds(x, y)]
-        ticks.sort(reverse=True)
+    def read_scale(self, rules):
+        ticks = [y for (x, y), *_ in rules if x > self.far_edge and self.holds(x, y)]
+        self.ticks = sorted(ticks, reverse=True)
         self.scale_edge = max(x for (x, y), *_ in rules if y == self.ground)
-        self.doubling = ticks[0] - ticks[1]
-        for power, y in enumerate(ticks):
-            label = the_one(line for line in printed if line.x > far_edge and abs(line.y - y) < 4)
-            assert label.text == str(2**power) and y == self.y(2**power), label
-        total = the_one(line for line in printed if "the total, " in line.text)
-        self.total = int(total.text[11:])
-        assert self.ceiling == self.y(self.total), self.total
-        assert widened(Box(self.axis, self.top, far_edge, self.ceiling)).holds(total.box), total
-        assert len(printed) == len(ticks) + 4, "there's more than the scale, total and row titles"
+        self.doubling = self.ticks[0] - self.ticks[1]
+        self.total_label = the_one(line for line in self.printed if "the total, " in line.text)
+        self.total = int(self.total_label.text[11:])
 
-        handwritten = [line for line in writing if line.ink != "ink"]
-        self.ink = the_one({line.ink for line in handwritten})
-
-        # Columns are as wide as the first two entries of the bottom row are apart.
-        narrow = (far_edge - self.axis) / COLUMNS
-        bottom_row = [line.x for line in handwritten if line.y > self.bottom - 12]
+    def read_rows(self):
+        """Columns are as wide as the first two entries of the bottom row are apart."""
+        narrow = (self.far_edge - self.axis) / COLUMNS
+        bottom_row = [line.x for line in self.handwritten if line.y > self.bottom - 12]
         self.spread = round((bottom_row[1] - self.axis) / narrow) if bottom_row[1:] else 1
         self.column_width = self.spread * narrow
-        self.numbers, self.moves, self.updrafts = rows = [
-            self.row(the_one(line for line in printed if line.text == title), handwritten)
-            for title in ("no.", "move", "updraft")
+        rows = [self.row(title) for title in ("no.", "move", "updraft")]
+        self.entries = [line for row in rows for line in row]
+        self.numbers, self.moves, self.updrafts = [
+            [(self.column(line), line.text) for line in row] for row in rows
         ]
-        plotted = [line for line in handwritten if line.y < self.ground]
-        self.names = sorted((line for line in plotted if line.x < self.axis), key=upward)
-        labels = [line for line in plotted if line.x > self.axis]
+
+    def read_labels(self):
+        self.plotted = [line for line in self.handwritten if line.y < self.ground]
+        self.names = sorted((line for line in self.plotted if line.x < self.axis), key=upward)
+        labels = [line for line in self.plotted if line.x > self.axis]
         self.letters = sorted((line for line in labels if line.text.isupper()), key=upward)
         self.labels = [line for line in labels if not line.text.isupper()]
         self.captions = [line for line in self.labels if not line.text.isdigit()]
-        assert len(plotted) + sum(map(len, rows)) == len(handwritten)
-
-        # A label's patch may hide part of a ring, but never a zigzag or a dot.
-        for shape in filter(self.is_solid, self.shapes):
-            for label in touched(shape, plotted):
-                is_hidden = "stall" in shape.style and shape in page.below_patch(label)
-                assert is_hidden, ("a label is crossed", label, shape)
-
-        # Some writing has to be on clear paper, with no mark of any kind or ink on it.
-        for shape in self.shapes:
-            struck = touched(shape, [*self.captions, *self.names, total])
-            assert not struck, ("writing is struck through", struck, shape)
-        assert all(name.box.left > page.rule_edge + 1 for name in self.names), self.names
 
     def holds(self, x, y):
         return x > MARGIN and self.top <= y <= self.bottom
@@ -251,12 +246,14 @@ class Strip:
         ink, kind = shape.style.split()
         return ink == self.ink and kind != "dotted"
 
-    def row(self, title, writing):
-        """The entries that are level with a row's title, each with the column that it's under."""
-        entries = [line for line in writing if abs(line.y - title.y) < 4]
-        columns = [round((line.x - self.axis) / self.column_width) for line in entries]
-        assert all(abs(line.x - self.x(at)) < 3 for at, line in zip(columns, entries)), entries
-        return [(at, line.text) for at, line in zip(columns, entries)]
+    def row(self, title):
+        """The entries that are level with a row's title."""
+        level = the_one(line for line in self.printed if line.text == title).y
+        return [line for line in self.handwritten if abs(line.y - level) < 4]
+
+    def column(self, line):
+        """The column that's nearest to a line of writing."""
+        return round((line.x - self.axis) / self.column_width)
 
     def x(self, column):
         return self.axis + column * self.column_width
@@ -290,20 +287,11 @@ class Page:
             if "hand" in element.get("class", "").split():
                 self.writing.append(read_writing(element, glyphs, strokes))
             elif element.tag == SVG + "ellipse":
-                patch = read_patch(element)
-                hidden = [line for line in self.writing if line.box.overlaps(patch)]
-                assert not hidden, ("writing is rubbed out", hidden)
-                self.patches.append((patch, len(self.shapes)))
+                self.patches.append(Patch(read_patch(element), self.writing[:], self.shapes[:]))
             elif element.get("class"):
                 self.shapes.append(read_shape(element))
 
-        _, _, width, height = numbers(root.get("viewBox"))
-        places = [(line.x, line.y) for line in self.writing]
-        places += [point for shape in self.shapes for point in shape.points]
-        assert all(0 < x < width and 0 < y < height for x, y in places), "a mark is off the sheet"
-        assert all(line.box.right < width for line in self.writing), "a line runs off the sheet"
-        for one, other in itertools.combinations(self.writing, 2):
-            assert not one.box.overlaps(other.box), ("writing is written over", one, other)
+        _, _, self.width, self.height = numbers(root.get("viewBox"))
 
     def written(self, pattern):
         """Matches the one line that fits the pattern."""
@@ -322,8 +310,8 @@ class Page:
 
     def below_patch(self, line):
         """The shapes that were drawn before the patch that a line is written on, if it has one."""
-        counts = [count for patch, count in self.patches if patch.holds(line.box)]
-        return self.shapes[: max(counts, default=0)]
+        below = [patch.shapes_before for patch in self.patches if patch.box.holds(line.box)]
+        return max(below, key=len, default=[])
 
     def marks(self, ink):
         """All the writing and all the shapes in one ink."""
@@ -335,16 +323,7 @@ class Page:
 
     def strips(self):
         """Returns the strips of all the graphs, from the top of the page."""
-        ceilings = sorted(self.outlines("ink dashed"))
-        strips = [Strip(self, ceiling) for ceiling in ceilings]
-        assert all(upper.bottom < lower.top for upper, lower in zip(strips, strips[1:]))
-
-        # Apart from the rule under a title, pencil and red are drawn only in a strip of their own.
-        for shape in self.shapes:
-            ink, kind = shape.style.split()
-            if ink != "ink" and kind != "light":
-                assert any(strip.ink == ink and shape in strip.shapes for strip in strips), shape
-        return strips
+        return [Strip(self, ceiling) for ceiling in sorted(self.outlines("ink dashed"))]
 
     def picture(self):
         """Returns the stones that are drawn in the cloud, and the updraft below it."""

@@ -12,7 +12,7 @@ import re
 import subprocess
 
 from games import MUCH_PLAYED, found_games, hand_picked, situations
-from graph_checks import check_graph
+from graph_checks import check_graph, checked_strips
 from model import (
     LETTERS, Game, aloft, can_be_won, fewest_moves, is_won, legal_moves, longest_game, parse, peak,
     states_of, way_home,
@@ -29,7 +29,22 @@ def run(storm, *arguments):
     command = [os.environ["PROGRAM"], *map(str, [*storm.arguments(), *arguments])]
     done = subprocess.run(command, capture_output=True)
     page = Page(done.stdout) if done.stdout else None
+    if page:
+        check_sheet(page)
     return done.returncode, page, done.stderr.decode().splitlines()
+
+
+def check_sheet(page):
+    """On any page, everything is on the sheet, and no writing is written over or rubbed out."""
+    places = [(line.x, line.y) for line in page.writing]
+    places += [point for shape in page.shapes for point in shape.points]
+    assert all(0 < x < page.width and 0 < y < page.height for x, y in places), "it's off the sheet"
+    assert all(line.box.right < page.width for line in page.writing), "a line runs off the sheet"
+    for one, other in itertools.combinations(page.writing, 2):
+        assert not one.box.overlaps(other.box), ("writing is written over", one, other)
+    for patch in page.patches:
+        hidden = [line for line in patch.writing_before if line.box.overlaps(patch.box)]
+        assert not hidden, ("writing is rubbed out", hidden)
 
 
 def read_puzzle(page):
@@ -52,7 +67,7 @@ def check_game(storm, game, inked):
     code, page, terminal = run(storm, *game.typed)
     assert code == (1 if game.refused else 0)
     assert read_puzzle(page) == game.start
-    strips = page.strips()
+    strips = checked_strips(page)
     assert all(strip.ink == "pencil" for strip in strips)
     check_graph(strips, game)
 
@@ -77,7 +92,7 @@ def check_hinted_game(storm, game, level, *options):
     assert code == plain_code
     assert terminal == plain_terminal[: len(plain_terminal) - len(solution)] + lines + solution
 
-    strips, plain_strips = page.strips(), plain.strips()
+    strips, plain_strips = checked_strips(page), checked_strips(plain)
     red = [strip for strip in strips if strip.ink == "red"]
     assert strips[len(strips) - len(red) :] == red
     if solution:
@@ -107,7 +122,7 @@ def check_solved_game(storm, game, route):
     code, page, _ = run(storm, *game.typed, "--solve")
     assert code == (1 if game.refused else 0)
     assert page.margin("red") == verdict(game)
-    strips = page.strips()
+    strips = checked_strips(page)
     penciled = [strip for strip in strips if strip.ink == "pencil"]
     red = strips[len(penciled) :]
     assert all(strip.ink == "red" for strip in red)
@@ -163,7 +178,7 @@ def check_puzzle(storm):
     check_storm_remark(page, start)
     check_arrows(page, updraft)
 
-    strips = page.strips()
+    strips = checked_strips(page)
     red_words = " ".join(page.outside(strips, "red"))
     route = parse(re.fullmatch(r"The solver's route Shortest win, \d+ moves: (.*)", red_words)[1])
     assert route == way_home(start)
