@@ -1,8 +1,6 @@
+import ./fixtures { storm_11 }
 import ./game { play }
 import ./notation
-import ./rules { Cloud }
-
-fn storm_11(moves: Str) -> Game { play(Cloud([8, 17, 28], 1), notation.parse(moves)) }
 
 fn directions(played: Game, level: Level) -> Directions {
   :directions(given) = give(played, level) else panic("the game isn't won")

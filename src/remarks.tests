@@ -1,7 +1,5 @@
-import ./game { play }
+import ./fixtures { storm_11 }
 import ./pen
-
-fn storm_11(moves: Str) -> Game { play(Cloud([8, 17, 28], 1), notation.parse(moves)) }
 
 test "the margin names the stone that would soar highest" {
   expect on_storm(Cloud([5, 27], 0)) == "Alone, B would soar to 9,232. The whole cloud holds 32."
