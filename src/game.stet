@@ -61,11 +61,7 @@ pub fn Game.start(self) -> read Cloud { @clouds[0] }
 pub fn Game.end(self) -> read Cloud { @clouds[@moves.size] }
 
 // Whether the game is won, and its start can't be won in fewer moves.
-pub spec fn Game.is_shortest_win(self) -> Bool {
-  @start().is_won_by(@moves) and every route: List<Move> {
-    if @start().is_won_by(route) { route.size >= @moves.size }
-  }
-}
+pub spec fn Game.is_shortest_win(self) -> Bool { @start().has_shortest_win(@moves) }
 
 // A cloud is stalled while its freeze could still rescue it, and lost when no move is left.
 pub type Outcome = won | aloft | stalled | lost

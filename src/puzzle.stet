@@ -15,18 +15,8 @@ const most_moves = 30
 
 // The solution is private, so that `solved` is the only way to learn anything of it.
 pub type Puzzle { pub readonly start: Cloud, solution: List<Move> }
-  // It can be won, and by nothing shorter than its solution.
-  claim @start.is_won_by(@solution)
-  claim every route: List<Move> {
-    if @start.is_won_by(route) { route.size >= @solution.size }
-  }
-
-  // Every way to win it uses the freeze.
-  claim every route: List<Move> {
-    if @start.is_won_by(route) {
-      any move in route { move is :freeze(_, _) }
-    }
-  }
+  claim @start.has_shortest_win(@solution)
+  claim @start.needs_freeze()
 
 // Why a cloud isn't a puzzle.
 pub table Flaw    | message: LogLine {

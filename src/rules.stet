@@ -203,12 +203,16 @@ pub spec fn Cloud.needs_freeze(self) -> Bool {
   }
 }
 
-// Whether some route wins in this many moves, and none in fewer.
+// Whether this route wins, and none wins in fewer moves.
+pub spec fn Cloud.has_shortest_win(self, best: [Move]) -> Bool {
+  @is_won_by(best) and every route: List<Move> {
+    if @is_won_by(route) { route.size >= best.size }
+  }
+}
+
+// Whether a shortest win takes this many moves.
 pub spec fn Cloud.is_won_in(self, fewest: Int) -> Bool {
-  (any route: List<Move> { @is_won_by(route) and route.size == fewest })
-    and every route: List<Move> {
-      if @is_won_by(route) { route.size >= fewest }
-    }
+  any best: List<Move> { @has_shortest_win(best) and best.size == fewest }
 }
 
 // A route can be read from its first move, as well as from its last.

@@ -33,8 +33,7 @@ pub data Chance { turn: Size, route: List<Move> }
 
 pub fn last_chance(played: Game) -> Chance {
   claim result.turn <= played.moves.size
-  claim played.clouds[result.turn].is_won_by(result.route)
-  claim played.clouds[result.turn].is_won_in(result.route.size)
+  claim played.clouds[result.turn].has_shortest_win(result.route)
   claim every cloud in played.clouds[result.turn + 1..] { not cloud.can_be_won() }
 
   for turn, cloud in reverse played.clouds {
