@@ -46,10 +46,10 @@
 - Every graph numbers its moves. The way home's numbers go on from the moves that are kept.
 - Each aloft stone is named where a strip begins, and has its letter by its dot where a game of at
   least one move ends. Stones at the same height share one dot.
-- A name or an end letter has a leader, a light line in the graph's ink to its own dot, only if its
-  middle is nearer another aloft stone's level than its own by more than 4 pixels. One that's within
-  half a pixel of that has a leader too, as the handwriting shakes by that much. A leader crosses no
-  writing, and a stack that has one stands further from its dots, so that the line shows.
+- If the middle of a name or an end letter is nearer another aloft stone's level than its own, by
+  more than 4 pixels, a leader joins it to its own dot. A label that's within half a pixel of that
+  has one too, as the handwriting shakes by that much, and no other does. A leader is a light line
+  in the graph's ink, which crosses no writing. A stack that has one stands further from its dots.
 - Every stall is circled, with the caption "stalled". So is a climb that the player asked for and
   the updraft couldn't pay, with its stone and its cost. A turn has at most one ring: a climb that's
   refused in a stall gets just the stall's, and a turn that two strips share is circled in the
